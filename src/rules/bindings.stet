@@ -1,0 +1,96 @@
+// The familiar devices, and the binding that each has now.
+import values { Binding, Contact, Handset, Registration, Sequence }
+
+// A device keeps its sequence number when it loses its contact, so that a late copy of an old
+// registration can't bring an old address back.
+pub data Device { sequence: Sequence, contact: Contact?, revision: Int }
+
+pub type Bindings {
+  pub readonly devices: Map<Handset, Device> = Map(),
+  pub readonly last_revision: Int = 0,
+}
+  claim every _, device in @devices { device.revision <= @last_revision }
+
+pub fn Bindings.new() -> Bindings { Bindings {} }
+
+// Returns none for an unfamiliar device.
+pub fn Bindings.sequence_of(self, handset: Handset) -> Sequence? { @devices.get(handset)?.sequence }
+
+// Makes the registration its device's binding, or returns false if it's stale.
+pub fn Bindings.bind(edit self, registration: Registration) -> Bool {
+  claim result == match (old self).devices.get(registration.handset) {
+    some(stored) => registration.sequence > stored.sequence
+    none => true
+  }
+
+  claim result or identical(self, old self)
+  claim if result {
+    @devices.get(registration.handset) is some(device)
+      and device.sequence == registration.sequence
+      and device.contact == registration.contact
+      and every _, earlier in old @devices { earlier.revision < device.revision }
+  }
+
+  claim every other: Handset {
+    other == registration.handset or @devices.get(other) == (old @devices).get(other)
+  }
+
+  if @sequence_of(registration.handset) is some(stored) and registration.sequence <= stored {
+    return false
+  }
+
+  @last_revision += 1
+  @devices[registration.handset] = Device {
+    sequence: registration.sequence,
+    contact: registration.contact,
+    revision: @last_revision,
+  }
+
+  true
+}
+
+pub spec fn Bindings.holds(self, binding: Binding) -> Bool {
+  @devices.get(binding.handset) is some(device)
+    and device.sequence == binding.sequence
+    and device.contact == binding.contact
+    and device.revision == binding.revision
+}
+
+// Returns every binding, including those whose time has passed.
+pub fn Bindings.all(self) -> List<Binding> {
+  claim every binding: Binding { result.has(binding) == @holds(binding) }
+
+  var found = List<Binding>()
+  for handset, device in @devices {
+    invariant every binding: Binding {
+      found.has(binding) == (@holds(binding) and not _rest.has(binding.handset))
+    }
+
+    contact = device.contact else continue
+    found.push(Binding { handset, sequence: device.sequence, contact, revision: device.revision })
+  }
+
+  found
+}
+
+// Returns the bindings that a call to this person should ring, in order of preference.
+pub fn Bindings.lookup(self, person: Str, now: Moment) -> List<Binding> {
+  claim every binding: Binding {
+    result.has(binding)
+      == (@holds(binding) and binding.handset.person == person and binding.contact.expires > now)
+  }
+
+  claim every i in 1..result.size {
+    result[i - 1].contact.weight > result[i].contact.weight
+      or (result[i - 1].contact.weight == result[i].contact.weight
+        and result[i - 1].revision >= result[i].revision)
+  }
+
+  var live = @all().filter(each => each.handset.person == person and each.contact.is_live(now))
+  live.sort_with(rings_before)
+  live
+}
+
+fn rings_before(a: Binding, b: Binding) -> Bool {
+  (a.contact.weight, a.revision) > (b.contact.weight, b.revision)
+}

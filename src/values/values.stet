@@ -1,0 +1,33 @@
+// The plain values that the layers pass to each other.
+pub module
+
+// A person, a device or an address. Each is printed as one cell of a tab-separated line.
+pub type Name = Text
+  where is_name(it), "can't be empty, have a control character, or begin or end with a space"
+
+fn is_name(text: Str) -> Bool {
+  not text.is_empty()
+    and text.trim().size == text.size
+    and text.chars.all(char => char >= ' ' and not char.is_unsafe_to_print())
+}
+
+pub type Sequence = Int where it >= 0
+
+// One person's device. If two people share a device, each has a Handset for it.
+pub data Handset { person: Name, device: Name }
+
+// Where a handset can be reached, and until when. A higher weight is preferred.
+pub data Contact { address: Name, weight: Int, expires: Moment }
+
+pub data Registration { handset: Handset, sequence: Sequence, contact: Contact }
+
+// A registration that has taken effect. One that took effect later has a higher revision, which
+// holds even if the clock is set back.
+pub data Binding { handset: Handset, sequence: Sequence, contact: Contact, revision: Int }
+
+pub fn Contact.is_live(self, now: Moment) -> Bool { now < @expires }
+
+test "a name fits in one cell of a line" {
+  expect Name.of(each("ann", "Zoë Lee", "sip:ann@10.0.0.7:5060")) is not none
+  expect Name.of(each("", " ", " ann", "ann ", "a\tb", "a\nb", "a\u{1b}b", "a\u{202e}b")) is none
+}
