@@ -25,6 +25,18 @@ pub data Registration { handset: Handset, sequence: Sequence, contact: Contact }
 // holds even if the clock is set back.
 pub data Binding { handset: Handset, sequence: Sequence, contact: Contact, revision: Int }
 
+// A registration from an unfamiliar device. It has no verdict while it's open.
+pub data Challenge { id: Int, registration: Registration, verdict: Verdict? }
+
+pub type Verdict = confirmed | rejected(Rejection)
+pub type Rejection = by_administrator | stale | timed_out
+
+// What an administrator says to a challenge.
+pub type Answer = confirm | reject
+
+// What became of a registration.
+pub type Outcome = accepted | stale(stored: Sequence) | challenged(Challenge)
+
 pub fn Contact.is_live(self, now: Moment) -> Bool { now < @expires }
 
 test "a name fits in one cell of a line" {

@@ -1,0 +1,46 @@
+// Every challenge that has been raised, open or ended.
+import values { Challenge, Registration, Verdict }
+
+// A challenge that's being handled. It has to be settled, or else held as an open challenge, which
+// gets a new ticket when it's answered or its time runs out.
+pub unique type Ticket { pub readonly id: Int, pub readonly registration: Registration } must finish
+
+pub type Challenges {
+  pub readonly by_id: Map<Int, Challenge> = Map(),
+  pub readonly last_id: Int = 0,
+}
+  claim every id, challenge in @by_id { challenge.id == id and id <= @last_id }
+
+pub fn Challenges.new() -> Challenges { Challenges {} }
+
+pub fn Challenges.raise(edit self, registration: Registration) -> Ticket {
+  @last_id += 1
+  Ticket { id: @last_id, registration }
+}
+
+// Returns none unless the challenge is open.
+pub fn Challenges.resume(self, id: Int) -> Ticket? {
+  challenge = try @by_id.get(id)
+  if challenge.verdict is none { Ticket { id, registration: challenge.registration } } else { none }
+}
+
+pub fn Challenges.hold(edit self, take ticket: Ticket) -> Challenge {
+  proved require ticket.id <= @last_id
+
+  @record(take ticket, none)
+}
+
+pub fn Challenges.settle(edit self, take ticket: Ticket, verdict: Verdict) -> Challenge {
+  proved require ticket.id <= @last_id
+
+  @record(take ticket, verdict)
+}
+
+fn Challenges.record(edit self, take ticket: Ticket, verdict: Verdict?) -> Challenge {
+  proved require ticket.id <= @last_id
+
+  Ticket { id, registration } = take ticket
+  challenge = Challenge { id, registration, verdict }
+  @by_id[id] = challenge
+  challenge
+}

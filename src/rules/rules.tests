@@ -1,0 +1,66 @@
+import values { Registration }
+import ./samples { addresses, ann, at }
+
+fn Registry.ringing(self, now: Int = 0) -> Text { addresses(@lookup("ann", at(now))) }
+
+fn Registry.verdict_after(edit self, id: Int, answer: Answer, now: Int = 0) -> Verdict? {
+  (@answer(id, answer, at(now)) else panic("there's no challenge {id}")).verdict
+}
+
+// The challenges are numbered from 1.
+fn challenged(registrations: [Registration]) -> Registry {
+  var registry = Registry.new()
+  for registration in registrations {
+    expect registry.register(registration, none) is :challenged(Challenge { verdict: none, .. })
+  }
+
+  registry
+}
+
+test "an unfamiliar device only rings once it's confirmed, and isn't challenged again" {
+  var registry = challenged([ann("desk", 1)])
+  expect registry.ringing() == ""
+
+  expect registry.verdict_after(1, :confirm) == :confirmed
+  expect registry.ringing() == "desk1"
+  expect registry.register(ann("desk", 2), none) == :accepted
+  expect registry.register(ann("desk", 2), each(none, :confirm, :reject)) == :stale(2)
+  expect registry.ringing() == "desk2"
+}
+
+test "a rejected device stays unfamiliar, and its sequence number doesn't count" {
+  var registry = challenged([ann("desk", Int.max_value())])
+  expect registry.verdict_after(1, :reject) == :rejected(:by_administrator)
+  expect registry.verdict_after(1, :confirm) == :rejected(:by_administrator)
+  expect registry.ringing() == ""
+
+  expect registry.register(ann("desk", 1), :confirm) is :challenged(_)
+  expect registry.ringing() == "desk1"
+}
+
+test "confirming an old challenge doesn't overwrite a newer binding" {
+  var registry = challenged([ann("desk", each(1, 2), weight: 9), ann("desk", 2)])
+  expect registry.verdict_after(2, :confirm) == :confirmed
+  newer = registry.all_bindings()
+
+  expect registry.verdict_after(1, :confirm) == :rejected(:stale)
+  expect registry.all_bindings() == newer
+}
+
+test "an answer that comes when the registration has expired is too late" {
+  var registry = challenged([ann("desk", 1, expires: 10)])
+  expect registry.verdict_after(1, :confirm, now: 10) == :rejected(:timed_out)
+  expect registry.all_bindings().is_empty()
+}
+
+test "a device that's familiar to one person is challenged for another" {
+  var registry = Registry.new(), for_bob = ann("desk", 2)
+  for_bob.handset.person = "bob"
+  _ = registry.register(ann("desk", 1), :confirm)
+  expect registry.register(for_bob, none) is :challenged(_)
+}
+
+test "a challenge that was never raised can't be answered" {
+  var registry = challenged([ann("desk", 1)])
+  expect registry.answer(each(-1, 0, 2), :confirm, at(0)) is none
+}
