@@ -1,5 +1,5 @@
 // The familiar devices, and the binding that each has now.
-import values { Binding, Contact, Handset, Registration, Sequence }
+import values { Binding, Contact, Handset, Registration, Selection, Sequence }
 
 // A device keeps its sequence number when it loses its contact, so that a late copy of an old
 // registration can't bring an old address back.
@@ -93,4 +93,32 @@ pub fn Bindings.lookup(self, person: Str, now: Moment) -> List<Binding> {
 
 fn rings_before(a: Binding, b: Binding) -> Bool {
   (a.contact.weight, a.revision) > (b.contact.weight, b.revision)
+}
+
+// Removes the selected bindings, and returns them. Their devices stay familiar.
+pub fn Bindings.remove(edit self, selection: Selection) -> List<Binding> {
+  claim every handset: Handset {
+    @devices.get(handset) == match (old @devices).get(handset) {
+      some(device) if is_selected(selection, handset, device.contact) => Device {
+        ..device,
+        contact: none,
+      }
+      unselected => unselected
+    }
+  }
+
+  removed = @all().filter(binding => is_selected(selection, binding.handset, binding.contact))
+  for handset, edit device in @devices {
+    if is_selected(selection, handset, device.contact) { device.contact = none }
+  }
+
+  removed
+}
+
+fn is_selected(selection: Selection, handset: Handset, contact: Contact?) -> Bool {
+  match selection {
+    :expired_by(now) => contact is some(current) and not current.is_live(now)
+    :of_person(person) => handset.person == person
+    :of_handset(chosen) => handset == chosen
+  }
 }

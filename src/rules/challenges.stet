@@ -1,8 +1,8 @@
 // Every challenge that has been raised, open or ended.
 import values { Challenge, Registration, Verdict }
 
-// A challenge that's being handled. It has to be settled, or else held as an open challenge, which
-// gets a new ticket when it's answered or its time runs out.
+// A challenge that's being handled. It has to be settled, or else held as an open challenge until
+// it's answered or its time runs out.
 pub unique type Ticket { pub readonly id: Int, pub readonly registration: Registration } must finish
 
 pub type Challenges {
@@ -34,6 +34,19 @@ pub fn Challenges.settle(edit self, take ticket: Ticket, verdict: Verdict) -> Ch
   proved require ticket.id <= @last_id
 
   @record(take ticket, verdict)
+}
+
+// Rejects the open challenges whose registrations have expired, and returns them.
+pub fn Challenges.time_out(edit self, now: Moment) -> List<Challenge> {
+  var ended = List<Challenge>()
+  for _, edit challenge in @by_id {
+    if challenge.verdict is none and not challenge.registration.contact.is_live(now) {
+      challenge.verdict = :rejected(:timed_out)
+      ended.push(challenge)
+    }
+  }
+
+  ended
 }
 
 fn Challenges.record(edit self, take ticket: Ticket, verdict: Verdict?) -> Challenge {

@@ -1,7 +1,7 @@
 // The binding rules: which registrations take effect, and how challenges end.
 pub module
 
-import values { Answer, Binding, Challenge, Handset, Outcome, Registration, Verdict }
+import values { Answer, Binding, Challenge, Handset, Outcome, Registration, Selection, Verdict }
 import ./bindings { Bindings }
 import ./challenges { Challenges, Ticket }
 
@@ -15,7 +15,9 @@ pub type Registry { bindings: Bindings, challenges: Challenges }
 spec fn never_goes_back(was: Bindings, now: Bindings) -> Bool {
   every handset, earlier in was.devices {
     now.devices.get(handset) is some(device)
-      and (device.sequence > earlier.sequence or device == earlier)
+      and (device.sequence > earlier.sequence
+        or device == earlier
+        or (device.sequence == earlier.sequence and device.contact is none))
   }
 }
 
@@ -125,4 +127,33 @@ fn carry_out(edit bindings: Bindings, registration: Registration, answer: Answer
     :confirm => if bindings.bind(registration) { :confirmed } else { :rejected(:stale) }
     :reject => :rejected(:by_administrator)
   }
+}
+
+// Removes the selected bindings, and returns them.
+pub fn Registry.expire(edit self, selection: Selection) -> List<Binding> {
+  // Clearing out what has expired never costs anyone a call.
+  claim if selection is :expired_by(now) {
+    every binding: Binding {
+      if binding.contact.expires > now {
+        @bindings.holds(binding) == (old @bindings).holds(binding)
+      }
+    }
+  }
+
+  @bindings.remove(selection)
+}
+
+// Rejects the open challenges whose registrations have expired, and returns them.
+pub fn Registry.time_out_challenges(edit self, now: Moment) -> List<Challenge> {
+  claim identical(@bindings, old @bindings)
+  claim every id, earlier in old @challenges.by_id {
+    @challenges.by_id.get(id) is some(challenge)
+      and if earlier.verdict is none and earlier.registration.contact.expires <= now {
+        challenge.verdict == :rejected(:timed_out)
+      } else {
+        challenge == earlier
+      }
+  }
+
+  @challenges.time_out(now)
 }

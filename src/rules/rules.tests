@@ -64,3 +64,40 @@ test "a challenge that was never raised can't be answered" {
   var registry = challenged([ann("desk", 1)])
   expect registry.answer(each(-1, 0, 2), :confirm, at(0)) is none
 }
+
+fn confirmed(registrations: [Registration]) -> Registry {
+  var registry = Registry.new()
+  for registration in registrations { _ = registry.register(registration, :confirm) }
+  registry
+}
+
+test "expiring removes just what's selected" {
+  var for_bob = ann("home", 1)
+  for_bob.handset.person = "bob"
+  var registry = confirmed([ann("old", 1, expires: 10), ann("desk", 1), ann("soft", 1), for_bob])
+
+  expect addresses(registry.expire(:expired_by(at(9)))) == ""
+  expect addresses(registry.expire(:expired_by(at(10)))) == "old1"
+  expect addresses(registry.expire(:of_handset(ann("soft", 1).handset))) == "soft1"
+  expect addresses(registry.expire(:of_person("ann"))) == "desk1"
+  expect addresses(registry.all_bindings()) == "home1"
+}
+
+test "an old registration doesn't bring back a binding that was removed" {
+  var registry = confirmed([ann("desk", 5)])
+  _ = registry.expire(each(:of_person("ann"), :expired_by(at(100))))
+
+  expect registry.register(ann("desk", each(4, 5), expires: 200), :confirm) == :stale(5)
+  expect registry.ringing() == ""
+  expect registry.register(ann("desk", 6), none) == :accepted
+}
+
+test "an unanswered challenge ends when its registration expires, even if the clock goes back" {
+  var registry = challenged([ann("desk", 1, expires: 10), ann("soft", 1, expires: 20)])
+  expect registry.time_out_challenges(at(9)).is_empty()
+  expect registry.time_out_challenges(at(10)).map(challenge => challenge.id) == [1]
+
+  expect registry.verdict_after(1, :confirm, now: 0) == :rejected(:timed_out)
+  expect registry.verdict_after(2, :confirm, now: 10) == :confirmed
+  expect registry.time_out_challenges(at(20)).is_empty()
+}

@@ -37,6 +37,9 @@ pub type Answer = confirm | reject
 // What became of a registration.
 pub type Outcome = accepted | stale(stored: Sequence) | challenged(Challenge)
 
+// Which bindings to remove.
+pub type Selection = expired_by(Moment) | of_person(Name) | of_handset(Handset)
+
 pub fn Contact.is_live(self, now: Moment) -> Bool { now < @expires }
 
 test "a name fits in one cell of a line" {
