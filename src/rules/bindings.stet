@@ -1,5 +1,6 @@
 // The familiar devices, and the binding that each has now.
-import values { Binding, Contact, Handset, Registration, Selection, Sequence }
+import bytes { Bytes }
+import values { Binding, Contact, Count, Handset, Registration, Selection, Sequence }
 
 // A device keeps its sequence number when it loses its contact, so that a late copy of an old
 // registration can't bring an old address back.
@@ -7,9 +8,11 @@ pub data Device { sequence: Sequence, contact: Contact?, revision: Int }
 
 pub type Bindings {
   pub readonly devices: Map<Handset, Device> = Map(),
-  pub readonly last_revision: Int = 0,
+  pub readonly last_revision: Count = 0,
 }
   claim every _, device in @devices { device.revision <= @last_revision }
+
+pub Bindings is Bytes
 
 pub fn Bindings.new() -> Bindings { Bindings {} }
 
@@ -121,4 +124,31 @@ fn is_selected(selection: Selection, handset: Handset, contact: Contact?) -> Boo
     :of_person(person) => handset.person == person
     :of_handset(chosen) => handset == chosen
   }
+}
+
+// Returns the devices that are new or have changed.
+pub fn Bindings.changes_since(self, earlier: Bindings) -> Bindings {
+  claim result.last_revision == @last_revision
+  claim every handset: Handset {
+    device = @devices.get(handset)
+    result.devices.get(handset)
+      == if device != earlier.devices.get(handset) { device } else { none }
+  }
+
+  var devices = Map<Handset, Device>()
+  for handset, device in @devices {
+    if earlier.devices.get(handset) != device { devices[handset] = device }
+  }
+
+  Bindings { devices, last_revision: @last_revision }
+}
+
+pub fn Bindings.merge(edit self, changes: Bindings) {
+  claim @last_revision == max(old @last_revision, changes.last_revision)
+  claim every handset: Handset {
+    @devices.get(handset) == (changes.devices.get(handset) else (old @devices).get(handset))
+  }
+
+  @last_revision = max(@last_revision, changes.last_revision)
+  for handset, device in changes.devices { @devices[handset] = device }
 }

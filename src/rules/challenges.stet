@@ -1,5 +1,6 @@
 // Every challenge that has been raised, open or ended.
-import values { Challenge, Registration, Verdict }
+import bytes { Bytes }
+import values { Challenge, Count, Registration, Verdict }
 
 // A challenge that's being handled. It has to be settled, or else held as an open challenge until
 // it's answered or its time runs out.
@@ -7,9 +8,11 @@ pub unique type Ticket { pub readonly id: Int, pub readonly registration: Regist
 
 pub type Challenges {
   pub readonly by_id: Map<Int, Challenge> = Map(),
-  pub readonly last_id: Int = 0,
+  pub readonly last_id: Count = 0,
 }
   claim every id, challenge in @by_id { challenge.id == id and id <= @last_id }
+
+pub Challenges is Bytes
 
 pub fn Challenges.new() -> Challenges { Challenges {} }
 
@@ -56,4 +59,30 @@ fn Challenges.record(edit self, take ticket: Ticket, verdict: Verdict?) -> Chall
   challenge = Challenge { id, registration, verdict }
   @by_id[id] = challenge
   challenge
+}
+
+// Returns the challenges that are new or have changed.
+pub fn Challenges.changes_since(self, earlier: Challenges) -> Challenges {
+  claim result.last_id == @last_id
+  claim every id: Int {
+    challenge = @by_id.get(id)
+    result.by_id.get(id) == if challenge != earlier.by_id.get(id) { challenge } else { none }
+  }
+
+  var by_id = Map<Int, Challenge>()
+  for id, challenge in @by_id {
+    if earlier.by_id.get(id) != challenge { by_id[id] = challenge }
+  }
+
+  Challenges { by_id, last_id: @last_id }
+}
+
+pub fn Challenges.merge(edit self, changes: Challenges) {
+  claim @last_id == max(old @last_id, changes.last_id)
+  claim every id: Int {
+    @by_id.get(id) == (changes.by_id.get(id) else (old @by_id).get(id))
+  }
+
+  @last_id = max(@last_id, changes.last_id)
+  for id, challenge in changes.by_id { @by_id[id] = challenge }
 }

@@ -1,15 +1,21 @@
 // The binding rules: which registrations take effect, and how challenges end.
 pub module
 
+part records
+
+import bytes { Bytes }
 import values { Answer, Binding, Challenge, Handset, Outcome, Registration, Selection, Verdict }
 import ./bindings { Bindings }
 import ./challenges { Challenges, Ticket }
 
 // The whole state of the store.
 pub type Registry { bindings: Bindings, challenges: Challenges }
-  claim every method { never_goes_back(old @bindings, @bindings) }
-  claim every method { keeps_challenges(old @challenges, @challenges) }
-  claim every method { admits_only_confirmed(old @bindings, @bindings, @challenges) }
+  claim every method except [replay] { never_goes_back(old @bindings, @bindings) }
+  claim every method except [replay] { @follows(old self) }
+  claim every method except [replay] { keeps_challenges(old @challenges, @challenges) }
+  claim every method except [replay] {
+    admits_only_confirmed(old @bindings, @bindings, @challenges)
+  }
 
 // No device is forgotten, and none gets another contact without a higher sequence number.
 spec fn never_goes_back(was: Bindings, now: Bindings) -> Bool {

@@ -101,3 +101,23 @@ test "an unanswered challenge ends when its registration expires, even if the cl
   expect registry.verdict_after(2, :confirm, now: 10) == :confirmed
   expect registry.time_out_challenges(at(20)).is_empty()
 }
+
+test "a record holds only what changed, and replaying it gives the later state" {
+  earlier = confirmed([ann("desk", 1), ann("unchanged", 1)])
+  var later = copy earlier
+  _ = later.register(ann("desk", 2), none)
+  _ = later.register(ann("soft", 1), none)
+  record = later.record_since(earlier)
+  expect not record.contains("unchanged")
+
+  var restored = Registry.new()
+  expect restored.replay(earlier.record_since(Registry.new())) and restored == earlier
+  expect restored.replay(record) and restored == later
+}
+
+test "a record that's cut short is refused, and changes nothing" {
+  record = confirmed([ann("desk", 1)]).record_since(Registry.new())
+  var registry = Registry.new()
+  expect not registry.replay(record[..each(0..record.size)])
+  expect registry == Registry.new()
+}

@@ -12,6 +12,7 @@ fn is_name(text: Str) -> Bool {
 }
 
 pub type Sequence = Int where it >= 0
+pub type Count = Int where it >= 0
 
 // One person's device. If two people share a device, each has a Handset for it.
 pub data Handset { person: Name, device: Name }
