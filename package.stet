@@ -3,6 +3,7 @@ stet 55 sha384:26ddffcae810c9e652173bd82c143449b901fbec22662ef3d37be99e9c436ea6b
 // A restricted folder only computes. It can't reach a file or the clock, or import a trusted one.
 folder src/values restricted
 folder src/rules restricted
+folder src/storage trusted
 
 // All that this program may access.
 limits src/main.stet

@@ -1,0 +1,66 @@
+// Keeps records in a folder, without knowing what they mean. A record is saved whole or not at all.
+// Runs that share a folder take turns, so none sees a record that's still being written.
+pub module
+
+import error
+import io
+import server/wal
+
+const log_name = "bindings"
+
+pub type Failure =
+  | no_store
+  | unreadable(reason: Text)
+  | not_saved(reason: Text)
+  | maybe_saved(reason: Text)  // The disk failed, and the record couldn't be taken back.
+
+// Makes the folder, if it isn't there yet.
+pub fn create(folder: Path) {
+  io.make_private_folders(folder) catch e { fail Failure.not_saved(e.unquoted()) }
+}
+
+// Passes each record to `replay`, oldest first, which returns whether it could read it. This
+// writes nothing, so it works on a full disk.
+pub fn read(folder: Path, replay: fn([u8]) -> Bool) {
+  _lock = take_turn(folder, shared: true)
+  wal.read(folder, log_name, replay) catch e {
+    fail if e.cause is :missing { Failure.no_store } else { unreadable(e) }
+  }
+}
+
+// The log comes first so that it's closed first. Otherwise the next run could find it busy.
+pub unique type Writer { log: wal.BlockingLog, lock: io.Lock }
+
+// Replays the records as `read` does, and keeps other runs out until the Writer is dropped.
+pub fn open(folder: Path, replay: fn([u8]) -> Bool) -> Writer {
+  lock = take_turn(folder, shared: false)
+  var log = wal.open_blocking(folder, log_name, replay) catch e { fail unreadable(e) }
+
+  // Until then a power cut could undo what was replayed, so not even a refusal may rest on it.
+  if not log.repair() {
+    fail Failure.not_saved("the disk has no room to recover from a crash")
+  }
+
+  Writer { log, lock }
+}
+
+// Returns once the record is on the disk. When the log has grown long, it's replaced by `snapshot`,
+// which has to be one record that does the work of all of them, including this one.
+pub fn Writer.commit(edit self, record: [u8], snapshot: fn() -> List<u8>) {
+  claim if succeeds { wal.BlockingLog.append returned _ }
+
+  @log.append(record) catch e {
+    reason = e.operator_message()
+    fail if e.had_no_effect() { Failure.not_saved(reason) } else { Failure.maybe_saved(reason) }
+  }
+
+  @log.checkpoint_if_due(put => put(snapshot()))
+}
+
+fn take_turn(folder: Path, shared: Bool) -> io.Lock {
+  io.lock("{folder}/", shared: shared) catch e {
+    fail if e.reason is :missing { Failure.no_store } else { Failure.unreadable(e.unquoted()) }
+  }
+}
+
+fn unreadable(e: error.Error) -> Failure { :unreadable(e.operator_message()) }

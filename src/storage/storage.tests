@@ -1,0 +1,87 @@
+import sim
+import system { FakeDisk }
+
+with Fs, Disk, FileInfo, FileControl = FakeDisk.new()
+
+// The state in these tests is the records' bytes, joined.
+fn saved() -> Text {
+  var state = List<u8>()
+  read("store", record => {
+    state.extend(record)
+    true
+  })
+
+  state.utf8_lossy()
+}
+
+fn add(text: Str, checkpoint_size: Int = 1 << 22) {
+  var state = List<u8>()
+  create("store")
+  var writer = open("store", record => {
+    state.extend(record)
+    true
+  })
+
+  writer.log.set_checkpoint_size(checkpoint_size)
+  state.extend(text)
+  writer.commit(text, () => state)
+}
+
+test "records come back in order after a power cut, with or without checkpoints" {
+  checkpoint_size = each(1, 1 << 22)
+  for text in ["a", "b", "c"] { add(text, checkpoint_size) }
+  Disk.restart(each(0..4))
+  expect saved() == "abc"
+}
+
+test "a store that was never made isn't taken for an empty one" {
+  expect saved() fails :no_store
+  expect open("store", _ => true) fails :no_store
+}
+
+test "a record that can't be understood isn't skipped" {
+  add("a")
+  expect read("store", _ => false) fails :unreadable(_)
+  expect open("store", _ => false) fails :unreadable(_)
+}
+
+test "a full disk refuses a write, and can still be read" {
+  add("a")
+  Disk.free_bytes = 0
+  expect add("b".repeat(10_000)) fails :not_saved(_)
+  expect saved() == "a"
+}
+
+// What the caller has been told, which outlasts a crash.
+port Caller {
+  next_record() -> Text
+  acknowledge(record: Str)
+}
+
+shared type FakeCaller { tries: Int = 0, acknowledged: List<Text> = [] }
+
+FakeCaller is Caller {
+  // Each is longer than all before it, so that each makes a checkpoint due.
+  fn next_record(edit self) -> Text {
+    @tries += 1
+    "<{@tries}>".pad_end(50 << @tries)
+  }
+
+  fn acknowledge(edit self, record: Str) { @acknowledged.push(record) }
+}
+
+test "whatever fails in a commit or a checkpoint, nothing acknowledged is lost"
+    with Caller = FakeCaller {} {
+  add("a")
+  simulate(() => sim.with_crashes(() => {
+    for _ in 0..2 {
+      record = Caller.next_record()
+      add(record, checkpoint_size: 1) catch _ { continue }
+      Caller.acknowledge(record)
+    }
+  }))
+
+  Disk.restart(Sim.below(9))
+  state = saved()
+  expect state.starts_with("a") and Caller.acknowledged.all(record => state.count(record) == 1)
+}
