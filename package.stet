@@ -4,7 +4,12 @@ stet 55 sha384:26ddffcae810c9e652173bd82c143449b901fbec22662ef3d37be99e9c436ea6b
 folder src/values restricted
 folder src/rules restricted
 folder src/storage trusted
+folder src/command trusted
 
-// All that this program may access.
+// All that this program may access. The layers share only src/values, and main joins them.
 limits src/main.stet
-  may read args
+  may edit $--store, data
+  only src/storage/ may use files
+  only src/main, src/storage/ may use src/storage/
+  only src/main, src/rules/ may use src/rules/
+  only src/main, src/command/ may use src/command/

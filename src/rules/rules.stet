@@ -17,6 +17,8 @@ pub type Registry { bindings: Bindings, challenges: Challenges }
     admits_only_confirmed(old @bindings, @bindings, @challenges)
   }
 
+pub Registry is Equal
+
 // No device is forgotten, and none gets another contact without a higher sequence number.
 spec fn never_goes_back(was: Bindings, now: Bindings) -> Bool {
   every handset, earlier in was.devices {

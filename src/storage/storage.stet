@@ -16,7 +16,7 @@ pub type Failure =
 
 // Makes the folder, if it isn't there yet.
 pub fn create(folder: Path) {
-  io.make_private_folders(folder) catch e { fail Failure.not_saved(e.unquoted()) }
+  io.make_folders(folder) catch e { fail Failure.not_saved(e.unquoted()) }
 }
 
 // Passes each record to `replay`, oldest first, which returns whether it could read it. This

@@ -1,0 +1,45 @@
+// The command line.
+pub module
+
+import cli
+import values { Answer, Contact, Handset, Name, Registration, Sequence }
+
+// Stores the addresses where each person's handsets can be reached.
+pub data Options {
+  store: cli.File?,  // the store's folder, which is ./data unless you name one
+  command: Command,
+}
+
+pub type Command =
+  | register(person: Name, device: Name, address: Name, Register)  // bind a device to an address
+  | lookup(person: Name)  // print a person's live bindings, the most preferred first
+  | list  // print every binding, and whether it's live
+
+pub data Register {
+  sequence: Sequence,  // the device's sequence number
+  weight: Int = 0,     // a higher weight is preferred
+  ttl: Lifetime = 1h,  // how long the binding lasts
+  answer: Answer?,     // answer a challenge at once, if there is one
+}
+
+pub type Lifetime = Duration where it >= 0s, "can't be negative"
+
+pub Options is cli.Cli { store as "--store FOLDER", command as "COMMAND" }
+pub Register is cli.Cli { answer as "--answer" }
+
+// Input that can't be acted on.
+pub data Invalid { reason: Text }
+
+// A later time couldn't be printed.
+const start_of_year_10000 = Moment.from_seconds(253_402_300_800)
+
+pub fn Register.registration(self, handset: Handset, address: Name, now: Moment) -> Registration {
+  expires = now.round_down(1s) + @ttl  // Microseconds would only clutter the listings.
+  if expires >= start_of_year_10000 { fail Invalid { reason: "--ttl goes past the year 9999" } }
+
+  Registration {
+    handset,
+    sequence: @sequence,
+    contact: Contact { address, weight: @weight, expires },
+  }
+}

@@ -1,0 +1,78 @@
+// What each command prints, and how it exits.
+pub module
+
+import time
+import values { Binding, Challenge, Outcome, Registration, Verdict }
+
+pub table Status | exit_code: u8 {
+  done           | 0
+  refused        | 1
+  invalid_input  | 2
+  challenged     | 3
+  store_failed   | 4
+  unknown        | 5
+}
+
+pub data Reply { text: Text, status: Status = :done }
+
+pub fn registered(outcome: Outcome) -> Reply {
+  // Success is only reported for a registration that took effect.
+  claim (result.status == :done)
+    == (outcome is :accepted or outcome is :challenged(Challenge { verdict: some(:confirmed), .. }))
+
+  status: Status = match outcome {
+    :accepted => :done
+    :stale(_) => :refused
+    :challenged(challenge) => match challenge.verdict {
+      none => :challenged
+      some(:confirmed) => :done
+      some(:rejected(_)) => :refused
+    }
+  }
+
+  Reply { text: "{describe(outcome)}\n", status }
+}
+
+pub fn bindings(found: [Binding]) -> Reply {
+  Reply { text: found.map(binding => "{binding_cells(binding)}\n").join("") }
+}
+
+pub fn listing(all: [Binding], now: Moment) -> Reply {
+  var text = ""
+  for binding in all.sorted_by(each => (each.handset.person[..], each.handset.device[..])) {
+    state = if binding.contact.is_live(now) { "live" } else { "expired" }
+    text.add("{binding_cells(binding)}\t{state}\n")
+  }
+
+  Reply { text }
+}
+
+fn describe(outcome: Outcome) -> Text {
+  match outcome {
+    :accepted => "accepted"
+    :stale(stored) => "stale: the stored sequence number is {stored}"
+    :challenged(challenge) => "challenge {challenge.id}: {state_of(challenge.verdict)}"
+  }
+}
+
+table state_of(verdict: Verdict?) -> Str {
+  none                               => "open"
+  some(:confirmed)                   => "confirmed"
+  some(:rejected(:by_administrator)) => "rejected"
+  some(:rejected(:stale))            => "rejected (stale)"
+  some(:rejected(:timed_out))        => "rejected (timed out)"
+}
+
+fn binding_cells(binding: Binding) -> Text {
+  cells(Registration {
+    handset: binding.handset,
+    sequence: binding.sequence,
+    contact: binding.contact,
+  })
+}
+
+fn cells(registration: Registration) -> Text {
+  Registration { handset, sequence, contact } = registration
+  "{handset.person}\t{handset.device}\t{contact.address}\t{sequence}\t{contact.weight}\t"
+    + time.format(contact.expires)
+}
