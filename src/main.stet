@@ -6,7 +6,7 @@ import io
 import rules { Registry }
 import storage
 import system
-import values { Handset }
+import values { Answer, Handset, Name, Selection }
 import command/replies { Reply, Status }
 
 fn run(folder: Path, request: Command) -> Reply {
@@ -20,7 +20,35 @@ fn run(folder: Path, request: Command) -> Reply {
     }
     :lookup(person) => replies.bindings(load(folder).lookup(person, Clock.now()))
     :list => replies.listing(load(folder).all_bindings(), Clock.now())
+    :expire(none, _) => change(folder, (edit registry) => {
+      now = Clock.now()
+      replies.expired(registry.expire(:expired_by(now)), registry.time_out_challenges(now))
+    })
+    :expire(some(person), device) => change(folder, (edit registry) => {
+      replies.expired(registry.expire(selection(person, device)))
+    })
+    :challenges => change(folder, (edit registry) => {
+      // These verdicts are saved before they're shown, so setting the clock back can't undo them.
+      _ = registry.time_out_challenges(Clock.now())
+      replies.challenges(registry.all_challenges())
+    })
+    :confirm(id) => answer_challenge(folder, id, :confirm)
+    :reject(id) => answer_challenge(folder, id, :reject)
   }
+}
+
+fn selection(person: Name, device: Name?) -> Selection {
+  if device is some(named) {
+    :of_handset(Handset { person, device: named })
+  } else {
+    :of_person(person)
+  }
+}
+
+fn answer_challenge(folder: Path, id: Int, answer: Answer) -> Reply {
+  challenge = change(folder, (edit registry) => registry.answer(id, answer, Clock.now()))
+    else fail Invalid { reason: "there's no challenge {id}" }
+  replies.answered(challenge, answer)
 }
 
 fn load(folder: Path) -> Registry {

@@ -51,6 +51,62 @@ test "an expired binding is listed, but not looked up" with scenarios {
   })
 }
 
+test "a challenge waits for its answer, and keeps its verdict" with scenarios {
+  with_office(() => {
+    for sequence in 1..=3 {
+      expect run_command("register ann soft sip:s{sequence} --sequence {sequence}").exit_code == 3
+    }
+
+    for _ in 0..2 {
+      expect run_command("confirm 3") == prints("challenge 3: confirmed\n")
+      expect run_command("reject 3") == prints("challenge 3: confirmed\n", 1)
+      expect run_command("confirm 2") == prints("challenge 2: rejected (stale)\n", 1)
+      expect run_command("reject 4") == prints("challenge 4: rejected\n")
+      expect run_command("confirm 4") == prints("challenge 4: rejected\n", 1)
+    }
+
+    expect run_command("confirm 5") == complains("there's no challenge 5", 2)
+    expect run_command("lookup ann")
+      == prints("ann\tsoft\tsip:s2\t2\t0\t2030-01-01T13:00:00.000Z\n{desk}\n")
+  })
+}
+
+test "a challenge that's been shown as timed out stays rejected" with scenarios {
+  with_office(() => {
+    _ = run_command("register bob desk sip:b --sequence 1 --ttl 1m")
+    earlier_cells = "1\t{desk}\tconfirmed\n2\tbob\tdesk\tsip:b\t1\t0\t2030-01-01T12:01:00.000Z"
+    expect run_command("challenges") == prints("{earlier_cells}\topen\n")
+
+    set_clock(noon + 1m)
+    expect run_command("challenges") == prints("{earlier_cells}\trejected (timed out)\n")
+
+    set_clock(noon)
+    expect run_command("confirm 2") == prints("challenge 2: rejected (timed out)\n", 1)
+  })
+}
+
+test "expire by itself only clears out what has run out of time" with scenarios {
+  with_office(() => {
+    _ = run_command("register bob desk sip:b --sequence 1")
+    expect run_command("expire") == prints("")
+
+    set_clock(noon + 1h)
+    expect run_command("expire") == prints("{desk}\tremoved\nchallenge 2: rejected (timed out)\n")
+    expect run_command("list") == prints("")
+  })
+}
+
+test "expire removes a person's or a device's live binding for good" with scenarios {
+  with_office(() => {
+    expect run_command("expire bob") == prints("")
+    expect run_command("expire ann soft") == prints("")
+    expect run_command(each("expire ann", "expire ann desk")) == prints("{desk}\tremoved\n")
+
+    expect run_command("register ann desk sip:a --sequence 5").exit_code == 1
+    expect run_command("lookup ann") == prints("")
+  })
+}
+
 test "a mistyped folder isn't taken for an empty store" with scenarios {
   with_office(() => {
     expect run_command("--store dta lookup ann")

@@ -14,6 +14,11 @@ pub type Command =
   | register(person: Name, device: Name, address: Name, Register)  // bind a device to an address
   | lookup(person: Name)  // print a person's live bindings, the most preferred first
   | list  // print every binding, and whether it's live
+  // remove expired bindings, or else a person's or a device's
+  | expire(person: Name?, device: Name?)
+  | challenges               // print every challenge, and how it ended
+  | confirm(challenge: Int)  // let a challenged registration take effect
+  | reject(challenge: Int)   // refuse a challenged registration
 
 pub data Register {
   sequence: Sequence,  // the device's sequence number

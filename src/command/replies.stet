@@ -2,7 +2,7 @@
 pub module
 
 import time
-import values { Binding, Challenge, Outcome, Registration, Verdict }
+import values { Answer, Binding, Challenge, Outcome, Registration, Verdict }
 
 pub table Status | exit_code: u8 {
   done           | 0
@@ -44,6 +44,35 @@ pub fn listing(all: [Binding], now: Moment) -> Reply {
     text.add("{binding_cells(binding)}\t{state}\n")
   }
 
+  Reply { text }
+}
+
+// Giving the same answer again succeeds, so it's safe to retry.
+pub fn answered(challenge: Challenge, answer: Answer) -> Reply {
+  has_ended_as_asked = match answer {
+    :confirm => challenge.verdict is some(:confirmed)
+    :reject => challenge.verdict is some(:rejected(_))
+  }
+
+  Reply {
+    text: "{describe(:challenged(challenge))}\n",
+    status: if has_ended_as_asked { :done } else { :refused },
+  }
+}
+
+pub fn challenges(all: [Challenge]) -> Reply {
+  var text = ""
+  for challenge in all.sorted_by(each => each.id) {
+    text.add("{challenge.id}\t{cells(challenge.registration)}\t{state_of(challenge.verdict)}\n")
+  }
+
+  Reply { text }
+}
+
+pub fn expired(removed: [Binding], timed_out: [Challenge] = []) -> Reply {
+  var text = ""
+  for binding in removed { text.add("{binding_cells(binding)}\tremoved\n") }
+  for challenge in timed_out { text.add("{describe(:challenged(challenge))}\n") }
   Reply { text }
 }
 
