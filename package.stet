@@ -9,7 +9,8 @@ folder src/command trusted
 // All that this program may access. The layers share only src/values, and main joins them.
 limits src/main.stet
   may edit $--store, data
-  only src/storage/ may use files
+  may read args
+  only src/storage/ may use files except files.read
   only src/main, src/storage/ may use src/storage/
   only src/main, src/rules/ may use src/rules/
   only src/main, src/command/ may use src/command/

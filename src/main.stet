@@ -7,6 +7,7 @@ import rules { Registry }
 import storage
 import system
 import values { Answer, Handset, Name, Selection }
+import command/batch
 import command/replies { Reply, Status }
 
 fn run(folder: Path, request: Command) -> Reply {
@@ -34,6 +35,14 @@ fn run(folder: Path, request: Command) -> Reply {
     })
     :confirm(id) => answer_challenge(folder, id, :confirm)
     :reject(id) => answer_challenge(folder, id, :reject)
+    :export => Reply { text: batch.export(load(folder).all_bindings()) }
+    :replay(file, options) => {
+      registrations = batch.read(file.path())  // A slow pipe mustn't hold up other runs.
+      storage.create(folder)
+      replies.replayed(change(folder, (edit registry) => {
+        registrations.map(each => (each, registry.register(each, options.answer)))
+      }))
+    }
   }
 }
 

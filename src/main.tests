@@ -1,5 +1,7 @@
 // These tests run the real main on a simulated machine.
-import server/scenarios { CommandResult, checkpoint, move_clock, run_command, start_command }
+import server/scenarios {
+  CommandResult, checkpoint, move_clock, run_command, start_command, write_file,
+}
 
 const noon = Moment.from_seconds(1_893_499_200)  // 2030-01-01T12:00:00Z
 
@@ -104,6 +106,51 @@ test "expire removes a person's or a device's live binding for good" with scenar
 
     expect run_command("register ann desk sip:a --sequence 5").exit_code == 1
     expect run_command("lookup ann") == prints("")
+  })
+}
+
+const header = "person,device,address,sequence,weight,expires\n"
+
+// A newer row, a stale one and an unfamiliar device.
+const mixed_batch = header
+  + "ann,desk,sip:c,7,0,2030-01-01T13:00:00Z\n"
+  + "ann,desk,sip:b,6,0,2030-01-01T13:00:00Z\n"
+  + "ann,soft,sip:s,1,0,2030-01-01T13:00:00Z\n"
+
+test "each row of a batch follows the same rules as a registration" with scenarios {
+  with_office(() => {
+    write_file("batch.csv", mixed_batch)
+    newer = "ann\tdesk\tsip:c\t7\t0\t2030-01-01T13:00:00.000Z"
+    expect run_command("replay batch.csv") == prints(
+      "{newer}\taccepted\n"
+        + "ann\tdesk\tsip:b\t6\t0\t2030-01-01T13:00:00.000Z\tstale: the stored sequence number is 7\n"
+        + "ann\tsoft\tsip:s\t1\t0\t2030-01-01T13:00:00.000Z\tchallenge 2: open\n",
+      3,
+    )
+    expect run_command("lookup ann") == prints("{newer}\n")
+  })
+}
+
+test "one bad row refuses the whole batch" with scenarios {
+  with_office(() => {
+    expect run_command("replay -", input: "{mixed_batch}ann,desk\n").exit_code == 2
+    expect run_command("replay missing.csv") == complains("missing.csv: no such file or folder", 2)
+    expect run_command("list") == prints("{desk}\tlive\n")
+  })
+}
+
+test "an export replayed into a new store rings in the same order" with scenarios {
+  with_office(() => {
+    _ = run_command("register ann soft sip:s --sequence 1 --answer confirm")
+    _ = run_command("register ann desk sip:b --sequence 6")
+    exported = run_command("export").stdout
+    expect exported
+      == header
+        + "ann,soft,sip:s,1,0,2030-01-01T13:00:00.000Z\n"
+        + "ann,desk,sip:b,6,0,2030-01-01T13:00:00.000Z\n"
+
+    expect run_command("--store new replay - --answer confirm", input: exported).exit_code == 0
+    expect run_command("--store new lookup ann") == run_command("lookup ann")
   })
 }
 

@@ -2,7 +2,7 @@
 pub module
 
 import cli
-import values { Answer, Contact, Handset, Name, Registration, Sequence }
+import values { Answer, Contact, Expiry, Handset, Name, Registration, Sequence }
 
 // Stores the addresses where each person's handsets can be reached.
 pub data Options {
@@ -16,9 +16,11 @@ pub type Command =
   | list  // print every binding, and whether it's live
   // remove expired bindings, or else a person's or a device's
   | expire(person: Name?, device: Name?)
-  | challenges               // print every challenge, and how it ended
-  | confirm(challenge: Int)  // let a challenged registration take effect
-  | reject(challenge: Int)   // refuse a challenged registration
+  | challenges                            // print every challenge, and how it ended
+  | confirm(challenge: Int)               // let a challenged registration take effect
+  | reject(challenge: Int)                // refuse a challenged registration
+  | export                                // print every binding, as a batch in CSV
+  | replay(file: cli.FileOrDash, Replay)  // register each row of a batch
 
 pub data Register {
   sequence: Sequence,  // the device's sequence number
@@ -27,20 +29,23 @@ pub data Register {
   answer: Answer?,     // answer a challenge at once, if there is one
 }
 
+pub data Replay {
+  answer: Answer?,  // answer every challenge at once
+}
+
 pub type Lifetime = Duration where it >= 0s, "can't be negative"
 
 pub Options is cli.Cli { store as "--store FOLDER", command as "COMMAND" }
 pub Register is cli.Cli { answer as "--answer" }
+pub Replay is cli.Cli { answer as "--answer" }
 
 // Input that can't be acted on.
 pub data Invalid { reason: Text }
 
-// A later time couldn't be printed.
-const start_of_year_10000 = Moment.from_seconds(253_402_300_800)
-
 pub fn Register.registration(self, handset: Handset, address: Name, now: Moment) -> Registration {
-  expires = now.round_down(1s) + @ttl  // Microseconds would only clutter the listings.
-  if expires >= start_of_year_10000 { fail Invalid { reason: "--ttl goes past the year 9999" } }
+  // Microseconds would only clutter the listings.
+  expires = Expiry.of(now.round_down(1s) + @ttl)
+    else fail Invalid { reason: "--ttl goes past the year 9999" }
 
   Registration {
     handset,

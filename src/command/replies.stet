@@ -33,6 +33,18 @@ pub fn registered(outcome: Outcome) -> Reply {
   Reply { text: "{describe(outcome)}\n", status }
 }
 
+// A batch is expected to have stale rows, so they don't make the command fail.
+pub fn replayed(outcomes: [(Registration, Outcome)]) -> Reply {
+  var text = ""
+  for (registration, outcome) in outcomes {
+    text.add("{cells(registration)}\t{describe(outcome)}\n")
+  }
+
+  has_open_challenge =
+    outcomes.any(((_, outcome)) => outcome is :challenged(Challenge { verdict: none, .. }))
+  Reply { text, status: if has_open_challenge { :challenged } else { :done } }
+}
+
 pub fn bindings(found: [Binding]) -> Reply {
   Reply { text: found.map(binding => "{binding_cells(binding)}\n").join("") }
 }

@@ -14,11 +14,18 @@ fn is_name(text: Str) -> Bool {
 pub type Sequence = Int where it >= 0
 pub type Count = Int where it >= 0
 
+// These are the times that RFC 3339 can print.
+pub type Expiry = Moment
+  where start_of_year_0 <= it < start_of_year_10000, "must be in the years 0 to 9999"
+
+const start_of_year_0 = Moment.from_seconds(-62_167_219_200)
+const start_of_year_10000 = Moment.from_seconds(253_402_300_800)
+
 // One person's device. If two people share a device, each has a Handset for it.
 pub data Handset { person: Name, device: Name }
 
 // Where a handset can be reached, and until when. A higher weight is preferred.
-pub data Contact { address: Name, weight: Int, expires: Moment }
+pub data Contact { address: Name, weight: Int, expires: Expiry }
 
 pub data Registration { handset: Handset, sequence: Sequence, contact: Contact }
 

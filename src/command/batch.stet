@@ -1,0 +1,58 @@
+// Batches of registrations, as CSV with a header row.
+pub module
+
+import csv
+import io
+import values { Binding, Contact, Expiry, Handset, Name, Registration, Sequence }
+import ./command { Invalid }
+
+data Row {
+  person: Name,
+  device: Name,
+  address: Name,
+  sequence: Sequence,
+  weight: Int,
+  expires: Expiry,
+}
+
+Row is csv.Csv
+
+// Reads standard input if there's no file.
+pub fn read(file: Path?) -> List<Registration> {
+  contents = io.reader_or_stdin(file).read_all() catch e { fail Invalid { reason: e.unquoted() } }
+  parse(contents.utf8() else fail Invalid { reason: "the batch isn't UTF-8" })
+}
+
+fn parse(text: Str) -> List<Registration> {
+  // This is what a failed export leaves, so it mustn't pass for a batch with no rows.
+  if text.is_blank() {
+    fail Invalid { reason: "the batch is empty, without even a header" }
+  }
+
+  rows = csv.decode<Row>(text, ',') catch e { fail Invalid { reason: "bad batch: {e}" } }
+  rows.map(row => Registration {
+    handset: Handset { person: row.person, device: row.device },
+    sequence: row.sequence,
+    contact: Contact { address: row.address, weight: row.weight, expires: row.expires },
+  })
+}
+
+// The oldest comes first, so that ties fall the same way after the batch is replayed.
+pub fn export(bindings: [Binding]) -> Text {
+  var writer = csv.Writer.for_programs(',', line_ending: :lf)
+  writer.write_header<Row>()
+  for binding in bindings.sorted_by(each => each.revision) {
+    writer.write_record(Row {
+      person: binding.handset.person,
+      device: binding.handset.device,
+      address: binding.contact.address,
+      sequence: binding.sequence,
+      weight: binding.contact.weight,
+      expires: binding.contact.expires,
+    }) catch e {
+      panic("every field of a Row fits in a cell: {e}")
+    }
+  }
+
+  writer.take_text()
+}
