@@ -1,0 +1,101 @@
+// Runs the real main through crashes, power cuts and failing disks, and beside other runs.
+import server/scenarios {
+  check_all_or_nothing, check_concurrent, power_loss, run_command, set_disk_fault,
+}
+import ./main
+
+// The expiry times are fixed, so that a command's result doesn't depend on when it's run.
+const header = "person,device,address,sequence,weight,expires\n"
+
+const office =
+  header + "ann,desk,sip:a,5,0,2090-01-01T00:00:00Z\n" + "bob,desk,sip:b,1,0,2001-01-01T00:00:00Z\n"
+
+const unfamiliar = header + "ann,soft,sip:s,1,0,2090-01-01T00:00:00Z\n"
+
+const newer =
+  header + "ann,desk,sip:c,6,0,2090-01-01T00:00:00Z\n" + "cy,desk,sip:d,1,0,2090-01-01T00:00:00Z\n"
+
+const newest = header + "ann,desk,sip:e,7,0,2090-01-01T00:00:00Z\n"
+
+// Ann's desk phone is live, Bob's has expired, and challenge 3 is open.
+fn with_office(scene: fn()) {
+  scenarios.run(
+    main.main,
+    autostart: false,
+    files: [("newer", newer), ("newest", newest), ("unfamiliar", unfamiliar)],
+    () => {
+      expect run_command("replay - --answer confirm", input: office).exit_code == 0
+      expect run_command("replay unfamiliar").exit_code == 3
+      scene()
+    },
+  )
+}
+
+const reads: List<Text> = ["list", "lookup ann", "challenges"]
+
+table Write  | arguments: Str {
+  newer      | "replay newer --answer confirm"
+  newest     | "replay newest"
+  confirm    | "confirm 3"
+  reject     | "reject 3"
+  expire     | "expire"
+  expire_ann | "expire ann"
+}
+
+test "whatever fails, a write happens whole or not at all" with scenarios {
+  set_time_limit(120s)
+  write = each(Write.all)
+  with_office(() => check_all_or_nothing(write.arguments, reads: reads))
+}
+
+test "two commands at once act as if one ran after the other" with scenarios {
+  set_time_limit(120s)
+  (first, second) = each(
+    ("replay newer --answer confirm", "replay newest"),
+    ("replay newest", "replay newest"),
+    ("replay unfamiliar", "replay unfamiliar"),
+    ("confirm 3", "reject 3"),
+    ("expire ann", "confirm 3"),
+    ("replay newest", "lookup ann"),
+    ("lookup ann", "replay newest"),
+  )
+  with_office(() => check_concurrent(first, second, reads: reads))
+}
+
+test "two runs can both be the first to use a store" with scenarios {
+  with_office(
+    () => check_concurrent(
+      "--store new replay newer --answer confirm",
+      "--store new replay newest --answer confirm",
+      reads: ["--store new list"],
+    )
+  )
+}
+
+test "a store whose first write is cut off can still be used" with scenarios {
+  with_office(() => {
+    register = "--store new register ann desk sip:a --answer confirm --sequence"
+    simulate(() => { _ = run_command("{register} 1") })
+
+    expect run_command("{register} 2").exit_code == 0
+    power_loss()
+    expect run_command("--store new lookup ann").stdout.starts_with("ann\tdesk\tsip:a\t2\t")
+  })
+}
+
+test "an open challenge survives a power cut" with scenarios {
+  with_office(() => {
+    power_loss()
+    expect run_command("confirm 3").stdout == "challenge 3: confirmed\n"
+  })
+}
+
+test "a write that the disk refuses isn't acknowledged, and calls still ring" with scenarios {
+  with_office(() => {
+    earlier = run_command("lookup ann")
+    set_disk_fault(:full)
+    refused = run_command("register ann desk sip:{"x".repeat(100_000)} --sequence 9")
+    expect refused.exit_code == 4 and refused.stdout == ""
+    expect run_command("lookup ann") == earlier
+  })
+}
