@@ -1,0 +1,50 @@
+#!/bin/sh
+# Runs every command of the built program on 100,000 devices, which is enough for checkpoints.
+set -eu
+
+# Prints a batch with this sequence number, in which 1,000 people have 100 devices each.
+batch() {
+  awk -v sequence="$1" 'BEGIN {
+    print "person,device,address,sequence,weight,expires"
+    for (i = 0; i < 100000; i++)
+      printf "p%d,d%d,sip:%d-%d,%d,%d,2999-01-01T00:00:00.000Z\n", i % 1000, i, sequence, i, sequence, i % 7
+  }'
+}
+
+expect_count() {
+  count=$(grep -c "$2" out) || true
+  [ "$count" = "$1" ] || { echo "expected $1 lines with '$2', but got $count"; exit 1; }
+}
+
+batch 1 | "$PROGRAM" replay - --answer confirm > out
+expect_count 100000 'confirmed$'
+
+first_size=$(cat data/* | wc -c)
+for sequence in 2 3 4 5 6 7 8 9; do
+  batch "$sequence" | "$PROGRAM" replay - > out
+  expect_count 100000 'accepted$'
+done
+
+# Checkpoints keep the log from growing with every write.
+[ "$(cat data/* | wc -c)" -lt $((first_size * 3)) ]
+
+batch 8 | "$PROGRAM" replay - > out
+expect_count 100000 'stale'
+
+batch 9 > expected
+"$PROGRAM" export > out
+cmp expected out
+
+"$PROGRAM" challenges > out
+expect_count 100000 'confirmed$'
+"$PROGRAM" confirm 100000 > out
+"$PROGRAM" list > out
+expect_count 100000 'live$'
+
+"$PROGRAM" register p1 d1 sip:first --sequence 10 --weight 6 > out
+"$PROGRAM" lookup p1 > out
+expect_count 100 '^p1'
+[ "$(head -n 1 out | cut -f3)" = sip:first ]
+
+"$PROGRAM" expire p1 > out
+expect_count 100 'removed$'
