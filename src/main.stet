@@ -14,21 +14,20 @@ fn run(folder: Path, request: Command) -> Reply {
   match request {
     :register(person, device, address, options) => {
       registration = options.registration(Handset { person, device }, address, Clock.now())
-      storage.create(folder)
-      replies.registered(
-        change(folder, (edit registry) => registry.register(registration, options.answer))
-      )
+      change(folder, :create_if_missing, (edit registry) => {
+        replies.registered(registry.register(registration, options.answer))
+      })
     }
     :lookup(person) => replies.bindings(load(folder).lookup(person, Clock.now()))
     :list => replies.listing(load(folder).all_bindings(), Clock.now())
-    :expire(none, _) => change(folder, (edit registry) => {
+    :expire(none, _) => change(folder, :existing, (edit registry) => {
       now = Clock.now()
       replies.expired(registry.expire(:expired_by(now)), registry.time_out_challenges(now))
     })
-    :expire(some(person), device) => change(folder, (edit registry) => {
+    :expire(some(person), device) => change(folder, :existing, (edit registry) => {
       replies.expired(registry.expire(selection(person, device)))
     })
-    :challenges => change(folder, (edit registry) => {
+    :challenges => change(folder, :existing, (edit registry) => {
       // These verdicts are saved before they're shown, so setting the clock back can't undo them.
       _ = registry.time_out_challenges(Clock.now())
       replies.challenges(registry.all_challenges())
@@ -38,10 +37,9 @@ fn run(folder: Path, request: Command) -> Reply {
     :export => Reply { text: batch.export(load(folder).all_bindings()) }
     :replay(file, options) => {
       registrations = batch.read(file.path())  // A slow pipe mustn't hold up other runs.
-      storage.create(folder)
-      replies.replayed(change(folder, (edit registry) => {
-        registrations.map(each => (each, registry.register(each, options.answer)))
-      }))
+      change(folder, :create_if_missing, (edit registry) => {
+        replies.replayed(registrations.map(each => (each, registry.register(each, options.answer))))
+      })
     }
   }
 }
@@ -55,7 +53,7 @@ fn selection(person: Name, device: Name?) -> Selection {
 }
 
 fn answer_challenge(folder: Path, id: Int, answer: Answer) -> Reply {
-  challenge = change(folder, (edit registry) => registry.answer(id, answer, Clock.now()))
+  challenge = change(folder, :existing, (edit registry) => registry.answer(id, answer, Clock.now()))
     else fail Invalid { reason: "there's no challenge {id}" }
   replies.answered(challenge, answer)
 }
@@ -67,9 +65,9 @@ fn load(folder: Path) -> Registry {
 }
 
 // Every write goes through here. All that `work` changes is saved as one record.
-fn change<R: Owned>(folder: Path, work: fn(edit Registry) -> R) -> R {
+fn change<R: Owned>(folder: Path, mode: storage.Mode, work: fn(edit Registry) -> R) -> R {
   var saved = Registry.new()
-  var writer = storage.open(folder, record => saved.replay(record))
+  var writer = storage.open(folder, mode, record => saved.replay(record))
   var registry = copy saved
   outcome = work(edit registry)
   if registry != saved {

@@ -14,11 +14,6 @@ pub type Failure =
   | not_saved(reason: Text)
   | maybe_saved(reason: Text)  // The disk failed, and the record couldn't be taken back.
 
-// Makes the folder, if it isn't there yet.
-pub fn create(folder: Path) {
-  io.make_folders(folder) catch e { fail Failure.not_saved(e.unquoted()) }
-}
-
 // Passes each record to `replay`, oldest first, which returns whether it could read it. This
 // writes nothing, so it works on a full disk.
 pub fn read(folder: Path, replay: fn([u8]) -> Bool) {
@@ -28,12 +23,20 @@ pub fn read(folder: Path, replay: fn([u8]) -> Bool) {
   }
 }
 
+pub type Mode = existing | create_if_missing
+
 // The log comes first so that it's closed first. Otherwise the next run could find it busy.
 pub unique type Writer { log: wal.BlockingLog, lock: io.Lock }
 
 // Replays the records as `read` does, and keeps other runs out until the Writer is dropped.
-pub fn open(folder: Path, replay: fn([u8]) -> Bool) -> Writer {
+pub fn open(folder: Path, mode: Mode, replay: fn([u8]) -> Bool) -> Writer {
+  if mode == :create_if_missing {
+    io.make_folders(folder) catch e { fail Failure.not_saved(e.unquoted()) }
+  }
+
   lock = take_turn(folder, shared: false)
+  if mode == :existing and not has_log(folder) { fail Failure.no_store }
+
   var log = wal.open_blocking(folder, log_name, replay) catch e { fail unreadable(e) }
 
   // Until then a power cut could undo what was replayed, so not even a refusal may rest on it.
@@ -60,6 +63,12 @@ pub fn Writer.commit(edit self, record: [u8], snapshot: fn() -> List<u8>) {
 fn take_turn(folder: Path, shared: Bool) -> io.Lock {
   io.lock("{folder}/", shared: shared) catch e {
     fail if e.reason is :missing { Failure.no_store } else { Failure.unreadable(e.unquoted()) }
+  }
+}
+
+fn has_log(folder: Path) -> Bool {
+  (io.exists("{folder}/{log_name}.0") or io.exists("{folder}/{log_name}.1")) catch e {
+    fail Failure.unreadable(e.unquoted())
   }
 }
 

@@ -16,8 +16,7 @@ fn saved() -> Text {
 
 fn add(text: Str, checkpoint_size: Int = 1 << 22) {
   var state = List<u8>()
-  create("store")
-  var writer = open("store", record => {
+  var writer = open("store", :create_if_missing, record => {
     state.extend(record)
     true
   })
@@ -35,14 +34,25 @@ test "records come back in order after a power cut, with or without checkpoints"
 }
 
 test "a store that was never made isn't taken for an empty one" {
+  if each(false, true) { io.make_folders("store") }
   expect saved() fails :no_store
-  expect open("store", _ => true) fails :no_store
+  expect open("store", :existing, _ => true) fails :no_store
 }
 
 test "a record that can't be understood isn't skipped" {
   add("a")
   expect read("store", _ => false) fails :unreadable(_)
-  expect open("store", _ => false) fails :unreadable(_)
+  expect open("store", :existing, _ => false) fails :unreadable(_)
+}
+
+test "damage to an earlier record is reported" {
+  for text in ["first", "second"] { add(text) }
+  edit log = Fs.files.get("store/bindings.0") else panic("there's no log")
+  at = log.find_bytes("first") else panic("the record isn't in the log")
+  log[at] = 'F'
+
+  expect saved() fails :unreadable(_)
+  expect add("third") fails :unreadable(_)
 }
 
 test "a full disk refuses a write, and can still be read" {
