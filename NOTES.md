@@ -16,3 +16,22 @@
 4. A call rings all of my unexpired bindings and no others: the highest weight first, and of equal
    weights the most recent.
 5. After a restart, the store is as the last acknowledged write left it.
+
+## Other rules
+- A device is familiar to one person once a challenge for that person and device has been
+  confirmed, and stays so, even after `expire`. Registering it for someone else is challenged.
+- Each registration from an unfamiliar device gets its own challenge. Its sequence number counts
+  for nothing until it's confirmed, so a stranger can't lock the real device out.
+- Confirming a challenge whose sequence number has become stale rejects it.
+- Answering a challenge that has ended changes nothing, and succeeds if it ended that way.
+- A challenge's timing out is saved by the next `challenges`, plain `expire`, or answer to it.
+  Ended challenges are kept for good.
+- "Most recent" is the order of taking effect, so a challenged registration counts from its
+  confirmation, and a batch's row from its replay.
+- A binding is expired from the moment of its expiry time. `--ttl` counts from the start of the
+  current second, and the time has to be in the years 0 to 9999.
+- A registration that has already expired, as with `--ttl 0s`, still replaces an older binding.
+  That's how a handset signs off. `--answer confirm` accepts one from an unfamiliar device too.
+- Names and addresses are compared exactly, so Ann isn't ann. They can't be empty, have a control
+  character, or begin or end with a space. A sequence number is 0 or more.
+- One malformed row refuses a whole batch.
