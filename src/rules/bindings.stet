@@ -59,15 +59,35 @@ pub spec fn Bindings.holds(self, binding: Binding) -> Bool {
     and device.revision == binding.revision
 }
 
+pub spec fn has_no_handset_twice(found: [Binding]) -> Bool {
+  every i in 0..found.size {
+    every j in 0..i { found[j].handset != found[i].handset }
+  }
+}
+
+// The highest weight comes first, and of equal weights the one that took effect last.
+pub spec fn is_in_ringing_order(found: [Binding]) -> Bool {
+  every i in 0..found.size {
+    every j in 0..i {
+      found[j].contact.weight > found[i].contact.weight
+        or (found[j].contact.weight == found[i].contact.weight
+          and found[j].revision >= found[i].revision)
+    }
+  }
+}
+
 // Returns every binding, including those whose time has passed.
 pub fn Bindings.all(self) -> List<Binding> {
   claim every binding: Binding { result.has(binding) == @holds(binding) }
+  claim has_no_handset_twice(result)
 
   var found = List<Binding>()
   for handset, device in @devices {
     invariant every binding: Binding {
       found.has(binding) == (@holds(binding) and not _rest.has(binding.handset))
     }
+
+    invariant has_no_handset_twice(found)
 
     contact = device.contact else continue
     found.push(Binding { handset, sequence: device.sequence, contact, revision: device.revision })
@@ -83,11 +103,8 @@ pub fn Bindings.lookup(self, person: Str, now: Moment) -> List<Binding> {
       == (@holds(binding) and binding.handset.person == person and binding.contact.expires > now)
   }
 
-  claim every i in 1..result.size {
-    result[i - 1].contact.weight > result[i].contact.weight
-      or (result[i - 1].contact.weight == result[i].contact.weight
-        and result[i - 1].revision >= result[i].revision)
-  }
+  claim has_no_handset_twice(result)
+  claim is_in_ringing_order(result)
 
   var live = @all().filter(each => each.handset.person == person and each.contact.is_live(now))
   live.sort_with(rings_before)

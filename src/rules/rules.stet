@@ -5,7 +5,7 @@ part records
 
 import bytes { Bytes }
 import values { Answer, Binding, Challenge, Handset, Outcome, Registration, Selection, Verdict }
-import ./bindings { Bindings }
+import ./bindings { Bindings, has_no_handset_twice, is_in_ringing_order }
 import ./challenges { Challenges, Ticket }
 
 // The whole state of the store.
@@ -60,13 +60,37 @@ pub fn Registry.new() -> Registry {
   Registry { bindings: Bindings.new(), challenges: Challenges.new() }
 }
 
+// Returns the bindings that a call to this person should ring, in order of preference.
 pub fn Registry.lookup(self, person: Str, now: Moment) -> List<Binding> {
+  claim every binding: Binding {
+    result.has(binding)
+      == (@bindings.holds(binding)
+        and binding.handset.person == person
+        and binding.contact.expires > now)
+  }
+
+  claim has_no_handset_twice(result)
+  claim is_in_ringing_order(result)
+
   @bindings.lookup(person, now)
 }
 
-pub fn Registry.all_bindings(self) -> List<Binding> { @bindings.all() }
+pub fn Registry.all_bindings(self) -> List<Binding> {
+  claim every binding: Binding { result.has(binding) == @bindings.holds(binding) }
+  claim has_no_handset_twice(result)
 
-pub fn Registry.all_challenges(self) -> List<Challenge> { @challenges.by_id.values() }
+  @bindings.all()
+}
+
+pub fn Registry.all_challenges(self) -> List<Challenge> {
+  claim every challenge: Challenge {
+    result.has(challenge) == (@challenges.by_id.get(challenge.id) == challenge)
+  }
+
+  claim result.size == @challenges.by_id.size
+
+  @challenges.by_id.values()
+}
 
 // If the device is unfamiliar, its challenge gets `answer` at once, or stays open if that's none.
 pub fn Registry.register(edit self, registration: Registration, answer: Answer?) -> Outcome {
