@@ -11,6 +11,7 @@ import ./challenges { Challenges, Ticket }
 // The whole state of the store.
 pub type Registry { bindings: Bindings, challenges: Challenges }
   claim every method except [replay] { never_goes_back(old @bindings, @bindings) }
+  claim every method except [replay, expire] { drops_no_binding(old @bindings, @bindings) }
   claim every method except [replay] { @follows(old self) }
   claim every method except [replay] { keeps_challenges(old @challenges, @challenges) }
   claim every method except [replay] {
@@ -26,6 +27,14 @@ spec fn never_goes_back(was: Bindings, now: Bindings) -> Bool {
       and (device.sequence > earlier.sequence
         or device == earlier
         or (device.sequence == earlier.sequence and device.contact is none))
+  }
+}
+
+// A binding stays exactly as it was, unless one with a higher sequence number replaces it.
+spec fn drops_no_binding(was: Bindings, now: Bindings) -> Bool {
+  every handset, earlier in was.devices {
+    now.devices.get(handset) is some(device)
+      and (device == earlier or (device.sequence > earlier.sequence and device.contact is not none))
   }
 }
 
@@ -50,10 +59,25 @@ spec fn admits_only_confirmed(was: Bindings, now: Bindings, challenges: Challeng
   }
 }
 
-spec fn Registry.is_bound(self, registration: Registration) -> Bool {
-  @bindings.devices.get(registration.handset) is some(device)
+// The registration is its device's binding, and the most recent of all. No other device has
+// changed.
+spec fn took_effect(registration: Registration, was: Bindings, now: Bindings) -> Bool {
+  now.devices.get(registration.handset) is some(device)
     and device.sequence == registration.sequence
     and device.contact == registration.contact
+    and (every handset, other in now.devices {
+      handset == registration.handset or other.revision < device.revision
+    })
+    and every handset: Handset {
+      handset == registration.handset or now.devices.get(handset) == was.devices.get(handset)
+    }
+}
+
+// This challenge is stored, and no other has been added, changed or removed.
+spec fn stored_only(challenge: Challenge, was: Challenges, now: Challenges) -> Bool {
+  every id: Int {
+    now.by_id.get(id) == if id == challenge.id { challenge } else { was.by_id.get(id) }
+  }
 }
 
 pub fn Registry.new() -> Registry {
@@ -95,18 +119,20 @@ pub fn Registry.all_challenges(self) -> List<Challenge> {
 // If the device is unfamiliar, its challenge gets `answer` at once, or stays open if that's none.
 pub fn Registry.register(edit self, registration: Registration, answer: Answer?) -> Outcome {
   claim match (old @bindings).devices.get(registration.handset) {
-    some(stored) if registration.sequence > stored.sequence =>
-      result == :accepted and @is_bound(registration)
+    some(stored) if registration.sequence > stored.sequence => result == :accepted
+      and took_effect(registration, old @bindings, @bindings)
+      and identical(@challenges, old @challenges)
     some(stored) => result == :stale(stored.sequence) and identical(self, old self)
     none => result is :challenged(_)
   }
 
   claim if result is :challenged(challenge) {
     challenge.registration == registration
-      and @challenges.by_id.get(challenge.id) == challenge
+      and stored_only(challenge, old @challenges, @challenges)
       and not (old @challenges).by_id.has(challenge.id)
       and match answer {
-        some(:confirm) => challenge.verdict == :confirmed and @is_bound(registration)
+        some(:confirm) =>
+          challenge.verdict == :confirmed and took_effect(registration, old @bindings, @bindings)
         some(:reject) => challenge.verdict == :rejected(:by_administrator)
         none => challenge.verdict is none
       }
@@ -130,15 +156,13 @@ pub fn Registry.answer(edit self, id: Int, answer: Answer, now: Moment) -> Chall
   claim result == @challenges.by_id.get(id)
   claim match (old @challenges).by_id.get(id) {
     some(asked) if asked.verdict is none => {
-      stored = (old @bindings).devices.get(asked.registration.handset)
-      is_newer = not (stored is some(device) and device.sequence >= asked.registration.sequence)
-      if answer == :confirm and is_newer and now < asked.registration.contact.expires {
-        result is some(ended) and ended.verdict == :confirmed and @is_bound(asked.registration)
-      } else {
-        result is some(ended)
-          and ended.verdict is some(:rejected(_))
-          and identical(@bindings, old @bindings)
-      }
+      verdict = due_verdict(old @bindings, asked.registration, answer, now)
+      stored_only(Challenge { ..asked, verdict }, old @challenges, @challenges)
+        and if verdict == :confirmed {
+          took_effect(asked.registration, old @bindings, @bindings)
+        } else {
+          identical(@bindings, old @bindings)
+        }
     }
     else => identical(self, old self)
   }
@@ -151,6 +175,22 @@ pub fn Registry.answer(edit self, id: Int, answer: Answer, now: Moment) -> Chall
   }
 
   @challenges.settle(take ticket, verdict)
+}
+
+// How an open challenge has to end when it gets this answer.
+spec fn due_verdict(
+  bindings: Bindings,
+  asked: Registration,
+  answer: Answer,
+  now: Moment,
+) -> Verdict {
+  if asked.contact.expires <= now { return :rejected(:timed_out) }
+  if answer == :reject { return :rejected(:by_administrator) }
+
+  match bindings.devices.get(asked.handset) {
+    some(stored) if stored.sequence >= asked.sequence => :rejected(:stale)
+    else => :confirmed
+  }
 }
 
 // A newer registration may have taken effect while the challenge was open, so it can be stale.
