@@ -115,17 +115,30 @@ fn rings_before(a: Binding, b: Binding) -> Bool {
   (a.contact.weight, a.revision) > (b.contact.weight, b.revision)
 }
 
+// The selected devices have lost their contacts, and nothing else has changed. This mustn't call
+// `is_selected` or `is_live`, since it's what checks them.
+pub spec fn removed_only(selection: Selection, was: Bindings, now: Bindings) -> Bool {
+  every handset: Handset {
+    now.devices.get(handset) == was.devices.get(handset).map(device => {
+      must_go = match selection {
+        :expired_by(time) => device.contact is some(contact) and contact.expires <= time
+        :of_person(person) => handset.person == person
+        :of_handset(chosen) => handset.person == chosen.person and handset.device == chosen.device
+      }
+
+      if must_go { Device { ..device, contact: none } } else { device }
+    })
+  }
+}
+
 // Removes the selected bindings, and returns them. Their devices stay familiar.
 pub fn Bindings.remove(edit self, selection: Selection) -> List<Binding> {
-  claim every handset: Handset {
-    @devices.get(handset) == match (old @devices).get(handset) {
-      some(device) if is_selected(selection, handset, device.contact) => Device {
-        ..device,
-        contact: none,
-      }
-      unselected => unselected
-    }
+  claim removed_only(selection, old self, self)
+  claim every binding: Binding {
+    result.has(binding) == ((old self).holds(binding) and not @holds(binding))
   }
+
+  claim has_no_handset_twice(result)
 
   removed = @all().filter(binding => is_selected(selection, binding.handset, binding.contact))
   for handset, edit device in @devices {

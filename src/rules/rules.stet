@@ -5,7 +5,7 @@ part records
 
 import bytes { Bytes }
 import values { Answer, Binding, Challenge, Handset, Outcome, Registration, Selection, Verdict }
-import ./bindings { Bindings, has_no_handset_twice, is_in_ringing_order }
+import ./bindings { Bindings, has_no_handset_twice, is_in_ringing_order, removed_only }
 import ./challenges { Challenges, Ticket }
 
 // The whole state of the store.
@@ -203,6 +203,14 @@ fn carry_out(edit bindings: Bindings, registration: Registration, answer: Answer
 
 // Removes the selected bindings, and returns them.
 pub fn Registry.expire(edit self, selection: Selection) -> List<Binding> {
+  claim removed_only(selection, old @bindings, @bindings)
+  claim identical(@challenges, old @challenges)
+  claim every binding: Binding {
+    result.has(binding) == ((old @bindings).holds(binding) and not @bindings.holds(binding))
+  }
+
+  claim has_no_handset_twice(result)
+
   // Clearing out what has expired never costs anyone a call.
   claim if selection is :expired_by(now) {
     every binding: Binding {
@@ -225,6 +233,13 @@ pub fn Registry.time_out_challenges(edit self, now: Moment) -> List<Challenge> {
       } else {
         challenge == earlier
       }
+  }
+
+  claim every id, _ in @challenges.by_id { (old @challenges).by_id.has(id) }
+  claim every challenge: Challenge {
+    result.has(challenge)
+      == (@challenges.by_id.get(challenge.id) == challenge
+        and (old @challenges).by_id.get(challenge.id) != challenge)
   }
 
   @challenges.time_out(now)
