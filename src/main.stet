@@ -71,7 +71,7 @@ fn change<R: Owned>(folder: Path, mode: storage.Mode, work: fn(edit Registry) ->
   var registry = copy saved
   outcome = work(edit registry)
   if registry != saved {
-    writer.commit(registry.record_since(saved), () => registry.record_since(Registry.new()))
+    writer.commit(registry.record_since(saved), () => registry.snapshot())
   }
 
   outcome

@@ -9,10 +9,20 @@ Changes is Bytes { is_saved = true }
 
 // Returns a record that turns `earlier`, which is a past state of this registry, into this one.
 pub fn Registry.record_since(self, earlier: Registry) -> List<u8> {
+  proved require @follows(earlier)
+  claim earlier.after(result) == self
+
   bytes.encode(Changes {
     bindings: @bindings.changes_since(earlier.bindings),
     challenges: @challenges.changes_since(earlier.challenges),
   })
+}
+
+// Returns one record that turns a new registry into this one.
+pub fn Registry.snapshot(self) -> List<u8> {
+  claim Registry.new().after(result) == self
+
+  @record_since(Registry.new())
 }
 
 // Returns false if the record can't be read.
@@ -32,13 +42,34 @@ pub spec fn Registry.follows(self, earlier: Registry) -> Bool {
     and (every id, _ in earlier.challenges.by_id { @challenges.by_id.has(id) })
 }
 
-// Nothing calls this. It's here for its claim, that a record restores exactly what was recorded.
-pub fn record_restores(earlier: Registry, later: Registry) -> Bool {
-  proved require later.follows(earlier)
-  claim result
-
-  var restored = copy earlier
-  restored.replay(later.record_since(earlier)) and restored == later
+// `replay` in the form that a claim can call. It's none if the record can't be read.
+pub fn Registry.after(self, record: [u8]) -> Registry? {
+  var next = copy self
+  if next.replay(record) { next } else { none }
 }
 
-pub proof fn follows_new(registry: Registry) { claim registry.follows(Registry.new()) }
+// One write: the state that it left, and whether a checkpoint then replaced the log.
+pub data Write { state: Registry, has_checkpoint: Bool }
+
+// Nothing calls this. It's here for its claim, that after any series of writes and checkpoints,
+// replaying the log gives the state that the last write left. As in main, each record is made
+// against what the log so far replays to, and not against the state that the last run held.
+pub fn restart_restores(writes: [Write]) -> Bool {
+  proved require every i in 1..writes.size { writes[i].state.follows(writes[i - 1].state) }
+  claim result
+
+  var replayed = Registry.new()
+  for done, write in writes {
+    invariant replayed == if done == 0 { Registry.new() } else { writes[done - 1].state }
+
+    next = if write.has_checkpoint {
+      Registry.new().after(write.state.snapshot())
+    } else {
+      replayed.after(write.state.record_since(replayed))
+    }
+
+    replayed = next else return false
+  }
+
+  replayed == (writes.last()?.state else Registry.new())
+}
