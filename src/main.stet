@@ -10,6 +10,11 @@ import values { Answer, Handset, Name, Selection }
 import command/batch
 import command/replies { Reply, Status }
 
+// The store is only written by `save`, and nothing is acknowledged after a write has failed.
+claim never uses files except [files.read, storage.read, storage.open, save]
+claim never uses save except [change]
+claim before io.write_stdout(_) { storage.Writer.commit never failed }
+
 fn run(folder: Path, request: Command) -> Reply {
   match request {
     :register(person, device, address, options) => {
@@ -70,11 +75,24 @@ fn change<R: Owned>(folder: Path, mode: storage.Mode, work: fn(edit Registry) ->
   var writer = storage.open(folder, mode, record => saved.replay(record))
   var registry = copy saved
   outcome = work(edit registry)
+  save(edit writer, saved, registry)
+  outcome
+}
+
+fn save(edit writer: storage.Writer, saved: Registry, registry: Registry) {
+  // Every command has to prove this, including any that's added later.
+  proved require registry.keeps_rules_since(saved)
+
+  // A restart gives this state, whether it replays the record or a checkpoint's snapshot.
+  claim before storage.Writer.commit(_, record, _) { saved.after(record) == registry }
+  claim before storage.put_snapshot(snapshot, _) { Registry.new().after(snapshot) == registry }
+
+  claim if succeeds { registry == saved or storage.Writer.commit returned _ }
+  claim if registry == saved { storage.Writer.commit never called }
+
   if registry != saved {
     writer.commit(registry.record_since(saved), () => registry.snapshot())
   }
-
-  outcome
 }
 
 fn report(status: Status, message: Str) -> u8 {

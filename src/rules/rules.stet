@@ -20,6 +20,18 @@ pub type Registry { bindings: Bindings, challenges: Challenges }
 
 pub Registry is Equal
 
+// What holds across any series of those methods, and so of all that one command does.
+pub spec fn Registry.keeps_rules_since(self, earlier: Registry) -> Bool {
+  @follows(earlier)
+    and never_goes_back(earlier.bindings, @bindings)
+    and keeps_challenges(earlier.challenges, @challenges)
+    and every handset, _ in @bindings.devices {
+      earlier.bindings.devices.has(handset) or any _, challenge in @challenges.by_id {
+        challenge.verdict == :confirmed and challenge.registration.handset == handset
+      }
+    }
+}
+
 // No device is forgotten, and none gets another contact without a higher sequence number.
 spec fn never_goes_back(was: Bindings, now: Bindings) -> Bool {
   every handset, earlier in was.devices {

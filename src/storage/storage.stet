@@ -51,14 +51,19 @@ pub fn open(folder: Path, mode: Mode, replay: fn([u8]) -> Bool) -> Writer {
 // which has to be one record that does the work of all of them, including this one.
 pub fn Writer.commit(edit self, record: [u8], snapshot: fn() -> List<u8>) {
   claim if succeeds { wal.BlockingLog.append returned _ }
+  claim before wal.BlockingLog.append(_, appended) { appended == record }
+  claim before wal.BlockingLog.checkpoint_if_due(_, _) { wal.BlockingLog.append returned _ }
 
   @log.append(record) catch e {
     reason = e.operator_message()
     fail if e.had_no_effect() { Failure.not_saved(reason) } else { Failure.maybe_saved(reason) }
   }
 
-  @log.checkpoint_if_due(put => put(snapshot()))
+  @log.checkpoint_if_due(put => put_snapshot(snapshot(), put))
 }
+
+// A claim can't name a callback's calls, so this gives main's claim about snapshots one to name.
+fn put_snapshot(snapshot: [u8], put: fn([u8])) { put(snapshot) }
 
 fn take_turn(folder: Path, shared: Bool) -> io.Lock {
   io.lock("{folder}/", shared: shared) catch e {
