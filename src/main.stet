@@ -16,6 +16,34 @@ claim never uses save except [change]
 claim before io.write_stdout(_) { storage.Writer.commit never failed }
 
 fn run(folder: Path, request: Command) -> Reply {
+  // A challenge only gets the answer that the command line gave.
+  claim before Registry.register(_, _, answer) {
+    (request is :register(_, _, _, options) and answer == options.answer)
+      or (request is :replay(_, options) and answer == options.answer)
+  }
+
+  claim before Registry.answer(_, id, answer, _) {
+    (request is :confirm(asked) and id == asked and answer == :confirm)
+      or (request is :reject(asked) and id == asked and answer == :reject)
+  }
+
+  // Only `expire` removes bindings, and only those that it was asked to.
+  claim before Registry.expire(_, chosen) {
+    match request {
+      :expire(none, _) => last Clock.now returned now and chosen == :expired_by(now)
+      :expire(some(person), none) => chosen == :of_person(person)
+      :expire(some(person), some(device)) => chosen == :of_handset(Handset { person, device })
+      else => false
+    }
+  }
+
+  // `lookup` replies with what the rule finds for that person, at the time that the clock gave.
+  claim if succeeds and request is :lookup(asked) {
+    last Clock.now returned now
+      and last load returned registry
+      and result == replies.bindings(registry.lookup(asked, now))
+  }
+
   match request {
     :register(person, device, address, options) => {
       registration = options.registration(Handset { person, device }, address, Clock.now())
