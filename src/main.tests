@@ -1,6 +1,7 @@
 // These tests run the real main on a simulated machine.
 import server/scenarios {
-  CommandResult, checkpoint, move_clock, run_command, start_command, write_file,
+  CommandResult, checkpoint, move_clock, read_file_bytes, remove_file, run_command, start_command,
+  write_file,
 }
 
 const noon = Moment.from_seconds(1_893_499_200)  // 2030-01-01T12:00:00Z
@@ -159,6 +160,37 @@ test "a mistyped folder isn't taken for an empty store" with scenarios {
     expect run_command(
       "--store {each("dta", ".")} {each("lookup ann", "expire ann", "challenges")}"
     ) == complains("there's no store in that folder; check --store", 4)
+  })
+}
+
+test "a store that has lost one of its files is refused, and left as it is" with scenarios {
+  with_office(() => {
+    (lost, kept) = each(("bindings.0", "bindings.1"), ("bindings.1", "bindings.0"))
+    lost_contents = read_file_bytes("data/{lost}") else panic("there's no {lost}")
+    kept_contents = read_file_bytes("data/{kept}")
+    remove_file("data/{lost}")
+
+    for command in [
+      "lookup ann",
+      "list",
+      "export",
+      "challenges",
+      "expire",
+      "expire ann",
+      "confirm 1",
+      "reject 1",
+      "register ann desk sip:old --sequence 1 --answer confirm",
+      "replay - --answer confirm",
+    ] {
+      expect run_command(command, input: mixed_batch)
+        == complains("the store can't be opened: {lost} is missing; restore a backup", 4)
+    }
+
+    expect read_file_bytes("data/{lost}") is none
+    expect read_file_bytes("data/{kept}") == kept_contents
+
+    write_file("data/{lost}", lost_contents)
+    expect run_command("lookup ann") == prints("{desk}\n")
   })
 }
 

@@ -18,9 +18,9 @@ pub type Failure =
 // writes nothing, so it works on a full disk.
 pub fn read(folder: Path, replay: fn([u8]) -> Bool) {
   _lock = take_turn(folder, shared: true)
-  wal.read(folder, log_name, replay) catch e {
-    fail if e.cause is :missing { Failure.no_store } else { unreadable(e) }
-  }
+  if not has_log(folder) { fail Failure.no_store }
+
+  wal.read(folder, log_name, replay) catch e { fail unreadable(e) }
 }
 
 pub type Mode = existing | create_if_missing
@@ -35,7 +35,8 @@ pub fn open(folder: Path, mode: Mode, replay: fn([u8]) -> Bool) -> Writer {
   }
 
   lock = take_turn(folder, shared: false)
-  if mode == :existing and not has_log(folder) { fail Failure.no_store }
+  is_new = not has_log(folder)
+  if is_new and mode == :existing { fail Failure.no_store }
 
   var log = wal.open_blocking(folder, log_name, replay) catch e { fail unreadable(e) }
 
@@ -71,10 +72,25 @@ fn take_turn(folder: Path, shared: Bool) -> io.Lock {
   }
 }
 
+// The log is two files. Fails if one has been lost, since it may have held the latest records, and
+// opening the log would put an empty file in its place.
 fn has_log(folder: Path) -> Bool {
-  (io.exists("{folder}/{log_name}.0") or io.exists("{folder}/{log_name}.1")) catch e {
-    fail Failure.unreadable(e.unquoted())
+  match (file_size(folder, 0), file_size(folder, 1)) {
+    (some(_), some(_)) => true
+    // A crash in the very first write can leave one empty file.
+    (none, none) | (some(0), none) | (none, some(0)) => false
+    (none, some(_)) => fail lost_file(0)
+    (some(_), none) => fail lost_file(1)
   }
+}
+
+fn file_size(folder: Path, number: Int) -> Int? {
+  stat = io.stat("{folder}/{log_name}.{number}") catch e { fail Failure.unreadable(e.unquoted()) }
+  stat?.size
+}
+
+fn lost_file(number: Int) -> Failure {
+  :unreadable("{log_name}.{number} is missing; restore a backup")
 }
 
 fn unreadable(e: error.Error) -> Failure { :unreadable(e.operator_message()) }

@@ -39,6 +39,38 @@ test "a store that was never made isn't taken for an empty one" {
   expect open("store", :existing, _ => true) fails :no_store
 }
 
+const log_files = ["store/bindings.0", "store/bindings.1"]
+
+test "a lost file is reported, whichever of the two holds the records" {
+  add("a")
+  if each(false, true) { add("b".repeat(500), checkpoint_size: 1) }
+  lost = log_files[each(0, 1)]
+  _ = Fs.files.swap_remove(lost)
+
+  expect saved() fails :unreadable(_)
+  expect open("store", each(Mode.all), _ => true) fails :unreadable(_)
+  expect not Fs.files.has(lost)
+}
+
+test "an empty file by itself isn't a store, but can become one" {
+  io.make_folders("store")
+  Fs.files[log_files[each(0, 1)]] = []
+  expect saved() fails :no_store
+  expect open("store", :existing, _ => true) fails :no_store
+
+  add("a")
+  expect saved() == "a"
+}
+
+test "a power cut while the store is being made isn't taken for a lost file" {
+  Disk.power_loss_after = each(0..25)
+  add("a") catch _ {}
+  Disk.restart(each(0..10))
+
+  add("b")
+  expect saved() is "ab" | "b"
+}
+
 test "a record that can't be understood isn't skipped" {
   add("a")
   expect read("store", _ => false) fails :unreadable(_)
