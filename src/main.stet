@@ -15,7 +15,9 @@ claim never uses files except [files.read, storage.read, storage.open, save]
 claim never uses save except [change]
 claim before io.write_stdout(_) { storage.Writer.commit never failed }
 
-fn run(folder: Path, request: Command) -> Reply {
+data Store { folder: Path, checkpoint_size: Int }
+
+fn run(store: Store, request: Command) -> Reply {
   // A challenge only gets the answer that the command line gave.
   claim before Registry.register(_, _, answer) {
     (request is :register(_, _, _, options) and answer == options.answer)
@@ -47,30 +49,30 @@ fn run(folder: Path, request: Command) -> Reply {
   match request {
     :register(person, device, address, options) => {
       registration = options.registration(Handset { person, device }, address, Clock.now())
-      change(folder, :create_if_missing, (edit registry) => {
+      change(store, :create_if_missing, (edit registry) => {
         replies.registered(registry.register(registration, options.answer))
       })
     }
-    :lookup(person) => replies.bindings(load(folder).lookup(person, Clock.now()))
-    :list => replies.listing(load(folder).all_bindings(), Clock.now())
-    :expire(none, _) => change(folder, :existing, (edit registry) => {
+    :lookup(person) => replies.bindings(load(store).lookup(person, Clock.now()))
+    :list => replies.listing(load(store).all_bindings(), Clock.now())
+    :expire(none, _) => change(store, :existing, (edit registry) => {
       now = Clock.now()
       replies.expired(registry.expire(:expired_by(now)), registry.time_out_challenges(now))
     })
-    :expire(some(person), device) => change(folder, :existing, (edit registry) => {
+    :expire(some(person), device) => change(store, :existing, (edit registry) => {
       replies.expired(registry.expire(selection(person, device)))
     })
-    :challenges => change(folder, :existing, (edit registry) => {
+    :challenges => change(store, :existing, (edit registry) => {
       // These verdicts are saved before they're shown, so setting the clock back can't undo them.
       _ = registry.time_out_challenges(Clock.now())
       replies.challenges(registry.all_challenges())
     })
-    :confirm(id) => answer_challenge(folder, id, :confirm)
-    :reject(id) => answer_challenge(folder, id, :reject)
-    :export => Reply { text: batch.export(load(folder).all_bindings()) }
+    :confirm(id) => answer_challenge(store, id, :confirm)
+    :reject(id) => answer_challenge(store, id, :reject)
+    :export => Reply { text: batch.export(load(store).all_bindings()) }
     :replay(file, options) => {
       registrations = batch.read(file.path())  // A slow pipe mustn't hold up other runs.
-      change(folder, :create_if_missing, (edit registry) => {
+      change(store, :create_if_missing, (edit registry) => {
         replies.replayed(registrations.map(each => (each, registry.register(each, options.answer))))
       })
     }
@@ -85,22 +87,23 @@ fn selection(person: Name, device: Name?) -> Selection {
   }
 }
 
-fn answer_challenge(folder: Path, id: Int, answer: Answer) -> Reply {
-  challenge = change(folder, :existing, (edit registry) => registry.answer(id, answer, Clock.now()))
+fn answer_challenge(store: Store, id: Int, answer: Answer) -> Reply {
+  challenge = change(store, :existing, (edit registry) => registry.answer(id, answer, Clock.now()))
     else fail Invalid { reason: "there's no challenge {id}" }
   replies.answered(challenge, answer)
 }
 
-fn load(folder: Path) -> Registry {
+fn load(store: Store) -> Registry {
   var registry = Registry.new()
-  storage.read(folder, record => registry.replay(record))
+  storage.read(store.folder, record => registry.replay(record))
   registry
 }
 
 // Every write goes through here. All that `work` changes is saved as one record.
-fn change<R: Owned>(folder: Path, mode: storage.Mode, work: fn(edit Registry) -> R) -> R {
+fn change<R: Owned>(store: Store, mode: storage.Mode, work: fn(edit Registry) -> R) -> R {
   var saved = Registry.new()
-  var writer = storage.open(folder, mode, record => saved.replay(record))
+  var writer =
+    storage.open(store.folder, mode, store.checkpoint_size, record => saved.replay(record))
   var registry = copy saved
   outcome = work(edit registry)
   save(edit writer, saved, registry)
@@ -136,9 +139,13 @@ fn report_storage(failure: storage.Failure) -> u8 {
   }
 }
 
-fn main() -> u8 {
+fn main() -> u8 { run_program(storage.usual_checkpoint_size) }
+
+// Tests pass a small size, so that a small store has checkpoints too.
+pub fn run_program(checkpoint_size: Int) -> u8 {
   options = cli.read<Options>("bindings") catch e { return cli.report(e) }
-  reply = run(options.store?.path() else "data", options.command) catch failure {
+  store = Store { folder: options.store?.path() else "data", checkpoint_size }
+  reply = run(store, options.command) catch failure {
     return match failure {
       Invalid(invalid) => report(:invalid_input, invalid.reason)
       storage.Failure(cause) => report_storage(cause)

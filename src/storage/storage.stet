@@ -8,6 +8,9 @@ import server/wal
 
 const log_name = "bindings"
 
+// A checkpoint is due once the log has grown by this many bytes, and by the size of the last one.
+pub const usual_checkpoint_size = 4 << 20
+
 pub type Failure =
   | no_store
   | unreadable(reason: Text)
@@ -29,7 +32,12 @@ pub type Mode = existing | create_if_missing
 pub unique type Writer { log: wal.BlockingLog, lock: io.Lock }
 
 // Replays the records as `read` does, and keeps other runs out until the Writer is dropped.
-pub fn open(folder: Path, mode: Mode, replay: fn([u8]) -> Bool) -> Writer {
+pub fn open(
+  folder: Path,
+  mode: Mode,
+  checkpoint_size: Int = usual_checkpoint_size,
+  replay: fn([u8]) -> Bool,
+) -> Writer {
   if mode == :create_if_missing {
     io.make_folders(folder) catch e { fail Failure.not_saved(e.unquoted()) }
   }
@@ -39,6 +47,7 @@ pub fn open(folder: Path, mode: Mode, replay: fn([u8]) -> Bool) -> Writer {
   if is_new and mode == :existing { fail Failure.no_store }
 
   var log = wal.open_blocking(folder, log_name, replay) catch e { fail unreadable(e) }
+  log.set_checkpoint_size(checkpoint_size)
 
   // Until then a power cut could undo what was replayed, so not even a refusal may rest on it.
   if not log.repair() {

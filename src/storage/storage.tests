@@ -16,12 +16,11 @@ fn saved() -> Text {
 
 fn add(text: Str, checkpoint_size: Int = 1 << 22) {
   var state = List<u8>()
-  var writer = open("store", :create_if_missing, record => {
+  var writer = open("store", :create_if_missing, checkpoint_size, record => {
     state.extend(record)
     true
   })
 
-  writer.log.set_checkpoint_size(checkpoint_size)
   state.extend(text)
   writer.commit(text, () => state)
 }
