@@ -1,6 +1,8 @@
 // Compares the whole program with a plain model of SPEC.md and README.md, which shares no code with
 // it. Every step is a new run, so each also tests a restart.
-import server/scenarios { move_clock, power_loss, run_command }
+import storage
+import time
+import server/scenarios { CommandResult, checkpoint, move_clock, power_loss, run_command }
 import ./main
 
 type Person = ann | bob
@@ -10,13 +12,19 @@ type Answer = confirm | reject
 
 data Request { person: Person, device: Device, sequence: Small, is_heavy: Bool, hours: Small }
 
+type Batch = List<Request> where it.size <= 4
+type ChallengeId = Int where 0 <= it <= 6
+
 type Step =
   | register(Request, Answer?)
-  | answer(id: Small, Answer)
+  | replay(Batch, Answer?)
+  | answer(id: ChallengeId, Answer)
+  | list_challenges
   | expire_all
   | expire_person(Person)
   | expire_device(Person, Device)
   | pass_an_hour
+  | set_clock_back
   | cut_power
 
 data Entry { request: Request, address: Text, expires_at_hour: Int, is_removed: Bool = false }
@@ -24,6 +32,22 @@ data Question { entry: Entry, state: Text }
 
 // `history` has every registration that ever took effect, oldest first.
 data Model { hour: Int = 0, history: List<Entry> = [], questions: List<Question> = [] }
+
+const start = Moment.from_seconds(1_893_499_200)
+const header = "person,device,address,sequence,weight,expires\n"
+
+fn Entry.cells(self, separator: Str = "\t") -> Text {
+  [
+    "{@request.person.name}",
+    "{@request.device.name}",
+    @address,
+    "{@request.sequence}",
+    if @request.is_heavy { "1" } else { "0" },
+    time.format(start + @expires_at_hour * 1h),
+  ].join(separator)
+}
+
+fn lines(texts: [Text]) -> Text { texts.map(text => "{text}\n").join("") }
 
 fn same_handset(a: Entry, b: Entry) -> Bool {
   a.request.person == b.request.person and a.request.device == b.request.device
@@ -52,127 +76,205 @@ fn Model.state_after(edit self, entry: Entry, answer: Answer?) -> Text {
   }
 }
 
-// This and `answer` return the exit code.
-fn Model.register(edit self, entry: Entry, answer: Answer?) -> Int {
-  if @history.any(past => same_handset(past, entry)) {
-    return if @try_to_bind(entry) { 0 } else { 1 }
+// This and the methods below return what the program should print, and how it should exit.
+fn Model.register(edit self, entry: Entry, answer: Answer?) -> CommandResult {
+  if @history.last_where(past => same_handset(past, entry))?.request.sequence is some(stored) {
+    if @try_to_bind(entry) { return CommandResult { stdout: "accepted\n" } }
+    return CommandResult { exit_code: 1, stdout: "stale: the stored sequence number is {stored}\n" }
   }
 
   state = @state_after(entry, answer)
   @questions.push(Question { entry, state })
-  match state {
+  exit_code = match state {
     "confirmed" => 0
     "open" => 3
     else => 1
   }
+
+  CommandResult { exit_code, stdout: "challenge {@questions.size}: {state}\n" }
 }
 
-fn Model.answer(edit self, id: Int, answer: Answer) -> Int {
-  if not 1 <= id <= @questions.size { return 2 }
+fn Model.replay(edit self, entries: [Entry], answer: Answer?) -> CommandResult {
+  var whole = CommandResult {}
+  for entry in entries {
+    row = @register(entry, answer)
+    whole.stdout += "{entry.cells()}\t{row.stdout}"
+    if row.exit_code == 3 { whole.exit_code = 3 }
+  }
 
-  @time_out()
+  whole
+}
+
+fn Model.answer(edit self, id: Int, answer: Answer) -> CommandResult {
+  if not 1 <= id <= @questions.size {
+    return CommandResult { exit_code: 2, stderr: "bindings: there's no challenge {id}\n" }
+  }
+
   question = @questions[id - 1]
-  state = if question.state == "open" {
-    @state_after(question.entry, answer)
-  } else {
+  state = if question.state != "open" {
     question.state
+  } else if question.entry.expires_at_hour <= @hour {
+    "rejected (timed out)"
+  } else {
+    @state_after(question.entry, answer)
   }
 
   @questions[id - 1].state = state
-  if state.starts_with(answer.name) { 0 } else { 1 }
+  CommandResult {
+    exit_code: if state.starts_with(answer.name) { 0 } else { 1 },
+    stdout: "challenge {id}: {state}\n",
+  }
 }
 
-fn Model.time_out(edit self) {
-  for edit question in @questions {
+// This and `remove` return the lines that `expire` should print, in any order.
+fn Model.time_out(edit self) -> List<Text> {
+  var printed = List<Text>()
+  for index, edit question in @questions {
     if question.state == "open" and question.entry.expires_at_hour <= @hour {
       question.state = "rejected (timed out)"
+      printed.push("challenge {index + 1}: {question.state}")
     }
   }
+
+  printed
 }
 
-fn Model.remove(edit self, is_chosen: fn(Entry) -> Bool) {
+fn Model.remove(edit self, is_chosen: fn(Entry) -> Bool) -> List<Text> {
+  var printed = List<Text>()
   for edit entry in @history {
-    if is_chosen(entry) { entry.is_removed = true }
+    if not entry.is_removed and is_chosen(entry) {
+      entry.is_removed = true
+      printed.push("{entry.cells()}\tremoved")
+    }
   }
+
+  printed
 }
 
 fn Model.ringing(self, person: Person) -> List<Text> {
-  var addresses = List<Text>()
+  var printed = List<Text>()
   for is_heavy in [true, false] {
     for _, entry in reverse @history {
       is_live = not entry.is_removed and entry.expires_at_hour > @hour
       if is_live and entry.request.person == person and entry.request.is_heavy == is_heavy {
-        addresses.push(entry.address)
+        printed.push(entry.cells())
       }
     }
   }
 
-  addresses
+  printed
 }
 
-fn column(command: Str, index: Int) -> List<Text> {
+fn expect_lines(command: Str, expected: [Text]) {
+  expect run_command(command) == CommandResult { stdout: lines(expected) }
+}
+
+fn expect_lines_in_any_order(command: Str, expected: [Text]) {
   ran = run_command(command)
   expect ran.exit_code == 0
-  ran.stdout.lines().map(line => "{line.split('\t').get(index) else panic("no such column")}")
+  expect ran.stdout.lines().map(line => "{line}").sorted() == expected.sorted()
+}
+
+// Commands take time, so this is called before each step, and --ttl then ends on a whole hour.
+fn set_clock(hour: Int) {
+  move_clock(start + hour * 1h - Moment.from_ms(checkpoint().at))
 }
 
 fn take_step(edit model: Model, step: Step, address: Str) {
+  hour = model.hour
+  set_clock(hour)
   match step {
     :register(request, answer) => {
       var command = "register {request.person.name} {request.device.name} {address}"
       command += " --sequence {request.sequence} --ttl {request.hours}h"
       if request.is_heavy { command += " --weight 1" }
       if answer is some(given) { command += " --answer {given.name}" }
-      entry = Entry { request, address, expires_at_hour: model.hour + request.hours }
-      expect run_command(command).exit_code == model.register(entry, answer)
+      entry = Entry { request, address, expires_at_hour: hour + request.hours }
+      expect run_command(command) == model.register(entry, answer)
     }
-    :answer(id, answer) =>
-      expect run_command("{answer.name} {id}").exit_code == model.answer(id, answer)
+    :replay(requests, answer) => {
+      var entries = List<Entry>()
+      for row, request in requests {
+        // Unlike --ttl, a batch can give a time that has already passed.
+        entries.push(Entry {
+          request,
+          address: "{address}-{row}",
+          expires_at_hour: hour + request.hours - 1,
+        })
+      }
+
+      command = if answer is some(given) { "replay - --answer {given.name}" } else { "replay -" }
+      batch = header + lines(entries.map(entry => entry.cells(",")))
+      expect run_command(command, input: batch) == model.replay(entries, answer)
+    }
+    :answer(id, answer) => expect run_command("{answer.name} {id}") == model.answer(id, answer)
+    :list_challenges => {
+      _ = model.time_out()
+      var expected = List<Text>()
+      for index, question in model.questions {
+        expected.push("{index + 1}\t{question.entry.cells()}\t{question.state}")
+      }
+
+      expect_lines("challenges", expected)
+    }
     :expire_all => {
-      hour = model.hour
-      model.remove(entry => entry.expires_at_hour <= hour)
-      expect run_command("expire").exit_code == 0
+      removed = model.remove(entry => entry.expires_at_hour <= hour)
+      expect_lines_in_any_order("expire", removed + model.time_out())
     }
-    :expire_person(person) => {
-      model.remove(entry => entry.request.person == person)
-      expect run_command("expire {person.name}").exit_code == 0
-    }
-    :expire_device(person, device) => {
-      model.remove(entry => entry.request.person == person and entry.request.device == device)
-      expect run_command("expire {person.name} {device.name}").exit_code == 0
-    }
-    :pass_an_hour => {
-      model.hour += 1
-      move_clock(1h)
-    }
+    :expire_person(person) => expect_lines_in_any_order(
+      "expire {person.name}",
+      model.remove(entry => entry.request.person == person),
+    )
+    :expire_device(person, device) => expect_lines_in_any_order(
+      "expire {person.name} {device.name}",
+      model.remove(entry => entry.request.person == person and entry.request.device == device),
+    )
+    :pass_an_hour => model.hour += 1
+    :set_clock_back => model.hour -= 1
     :cut_power => power_loss()
   }
+
+  set_clock(model.hour)
+  for person in Person.all { expect_lines("lookup {person.name}", model.ringing(person)) }
+}
+
+fn compare_with_model(steps: [Step], checkpoint_size: Int) {
+  scenarios.run(() => main.run_program(checkpoint_size), autostart: false, () => {
+    var model = Model {}
+    expect run_command("replay -", input: header).exit_code == 0
+    for index, step in steps { take_step(edit model, step, "sip:{index}") }
+
+    kept = model.history.filter(entry => not entry.is_removed)
+    expect run_command("export").stdout == header + lines(kept.map(entry => entry.cells(",")))
+    expect_lines(
+      "list",
+      kept
+        .map(entry => {
+          "{entry.cells()}\t{if entry.expires_at_hour > model.hour { "live" } else { "expired" }}"
+        })
+        .sorted(),
+    )
+    take_step(edit model, :list_challenges, "")
+  })
 }
 
 // Registrations are what make the other steps matter, so every round has one.
 type Rounds = List<(Request, Answer?, Step)> where it.size <= 10
 
-test "the program agrees with a plain model" (rounds: Rounds) with scenarios {
+test "the program agrees with a plain model" (rounds: Rounds, has_checkpoints: Bool)
+    with scenarios {
   set_time_limit(120s)
-  scenarios.run(main.main, autostart: false, () => {
-    var model = Model {}
-    expect run_command(
-      "replay -",
-      input: "person,device,address,sequence,weight,expires\n",
-    ).exit_code == 0
-    for index, (request, answer, step) in rounds {
-      take_step(edit model, :register(request, answer), "first{index}")
-      take_step(edit model, step, "second{index}")
-      for person in Person.all {
-        expect column("lookup {person.name}", 2) == model.ringing(person)
-      }
-    }
+  var steps = List<Step>()
+  for (request, answer, step) in rounds { steps.extend([:register(request, answer), step]) }
+  compare_with_model(steps, if has_checkpoints { 1 } else { storage.usual_checkpoint_size })
+}
 
-    kept = model.history.filter(entry => not entry.is_removed)
-    expect column("export", 0).size == kept.size + 1
-    expect column("list", 2).sorted() == kept.map(entry => entry.address).sorted()
+// Here every round has a batch, whose rows often name the same handset.
+type BatchRounds = List<(Batch, Answer?, Step)> where it.size <= 6
 
-    model.time_out()
-    expect column("challenges", 7) == model.questions.map(question => question.state)
-  })
+test "batches agree with the model" (rounds: BatchRounds, has_checkpoints: Bool) with scenarios {
+  set_time_limit(120s)
+  var steps = List<Step>()
+  for (batch, answer, step) in rounds { steps.extend([:replay(batch, answer), step]) }
+  compare_with_model(steps, if has_checkpoints { 1 } else { storage.usual_checkpoint_size })
 }
