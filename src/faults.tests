@@ -1,7 +1,9 @@
 // Runs the real main through crashes, power cuts and failing disks, and beside other runs.
 import server/scenarios {
-  check_all_or_nothing, check_concurrent, power_loss, run_command, set_disk_fault,
+  CommandResult, check_all_or_nothing, check_concurrent, main_host, power_loss, run_command,
+  set_disk_fault, start_command, wait,
 }
+import storage
 import ./main
 
 // The expiry times are fixed, so that a command's result doesn't depend on when it's run.
@@ -97,5 +99,67 @@ test "a write that the disk refuses isn't acknowledged, and calls still ring" wi
     refused = run_command("register ann desk sip:{"x".repeat(100_000)} --sequence 9")
     expect refused.exit_code == 4 and refused.stdout == ""
     expect run_command("lookup ann") == earlier
+  })
+}
+
+test "a failed write only says that nothing changed if that's so" with scenarios {
+  var exit_codes = Set<Int>()
+  with_office(() => {
+    // The disk fails at each sync of a write in turn, and stays broken until the command ends.
+    for syncs in 0..12 {
+      address = "sip:try{syncs}"
+      set_disk_fault(:error_after(syncs), optional: true)
+      ran = run_command("register ann desk {address} --sequence {10 + syncs}")
+      set_disk_fault(:ok)
+
+      was_saved = run_command("lookup ann").stdout.contains("\t{address}\t")
+      match ran.exit_code {
+        0 => expect was_saved
+        4 => expect not was_saved and ran.stdout == ""
+        else => expect ran.exit_code == 5 and ran.stderr.contains("may or may not")
+      }
+
+      exit_codes.add(ran.exit_code)
+    }
+  })
+
+  expect exit_codes == Set.of([0, 4, 5])
+}
+
+test "after a power cut, a full disk refuses commands that write, and calls still ring"
+    with scenarios {
+  with_office(() => {
+    earlier = run_command("lookup ann")
+    power_loss()
+    set_disk_fault(:full)
+    refused = run_command("register ann desk sip:b --sequence 1")
+    expect refused.exit_code == 4 and refused.stderr.contains("no room to recover")
+    expect run_command("lookup ann") == earlier
+  })
+}
+
+test "no command skips a record that it can't understand" with scenarios {
+  with_office(() => {
+    main_host().run_function(() => {
+      var writer = storage.open("data", :existing, _ => true)
+      writer.commit("not a record", () => [])
+    })
+
+    ran = run_command(each("lookup ann", "replay newest"))
+    expect ran.exit_code == 4 and ran.stdout == "" and ran.stderr.contains("can't be opened")
+  })
+}
+
+test "a lookup waits for a write that's under way" with scenarios {
+  with_office(() => {
+    lookup = main_host().run_function(() => {
+      _writer = storage.open("data", :existing, _ => true)
+      started = start_command("lookup ann")
+      wait(10s)
+      expect started.exit_code() is none
+      started
+    })
+
+    expect lookup.wait_for_exit(1m) == 0
   })
 }

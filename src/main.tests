@@ -157,9 +157,18 @@ test "an export replayed into a new store rings in the same order" with scenario
 
 test "a mistyped folder isn't taken for an empty store" with scenarios {
   with_office(() => {
-    expect run_command(
-      "--store {each("dta", ".")} {each("lookup ann", "expire ann", "challenges")}"
-    ) == complains("there's no store in that folder; check --store", 4)
+    command = each(
+      "lookup ann",
+      "list",
+      "export",
+      "expire",
+      "expire ann",
+      "challenges",
+      "confirm 1",
+      "reject 1",
+    )
+    expect run_command("--store {each("dta", ".")} {command}")
+      == complains("there's no store in that folder; check --store", 4)
   })
 }
 
