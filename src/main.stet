@@ -10,10 +10,15 @@ import values { Answer, Handset, Name, Selection }
 import command/batch
 import command/replies { Reply, Status }
 
-// The store is only written by `save`, and nothing is acknowledged after a write has failed.
+// Changes are only written by `save`, and a command that may change the store only replies once
+// that has succeeded.
 claim never uses files except [files.read, storage.read, storage.open, save]
 claim never uses save except [change]
 claim before io.write_stdout(_) { storage.Writer.commit never failed }
+
+claim before io.write_stdout(_) {
+  if storage.open called { save returned _ }
+}
 
 data Store { folder: Path, checkpoint_size: Int }
 
