@@ -40,6 +40,9 @@ fn addresses(person: Str) -> Text {
 fn expect_nothing_lost() {
   expect addresses("ann") == "sip:a sip:s"
   expect addresses("bob") == ""
+
+  // The first command that may write cuts off any torn record, and says so on standard error.
+  expect run_command("challenges").exit_code == 0
   expect run_command("register bob desk sip:b --sequence 8")
     == CommandResult { exit_code: 1, stdout: "stale: the stored sequence number is 8\n" }
   expect run_command("confirm 5").stdout == "challenge 5: rejected\n"
