@@ -34,7 +34,7 @@
   That's how a handset signs off. `--answer confirm` accepts one from an unfamiliar device too.
 - Names and addresses are compared exactly, so Ann isn't ann. They can't be empty, have a control
   character, or begin or end with a space. A sequence number is 0 or more.
-- If one of the store's two files is missing, every command refuses the store and leaves it as it
-  is, since that file may have held the latest writes. An empty file by itself counts as no store,
-  because a crash in the very first write can leave one.
+- A store with one of its two files missing is refused by every command and left as it is, even if
+  that file was the spare one. An empty file by itself counts as no store, because a crash in the
+  very first write can leave one.
 - One malformed row refuses a whole batch.

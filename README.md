@@ -37,7 +37,8 @@ tabs between them. A batch is CSV:
     ann,desk,sip:ann@10.0.0.8,2,0,2030-01-01T13:00:00Z
 
 An export leaves out challenges, and devices whose bindings were removed. For a full backup, copy
-the folder while no command is running.
+the folder while no command is running. The store needs both bindings.0 and bindings.1, and is
+refused if one is missing.
 
 | Exit code | Meaning |
 |-|-|
@@ -52,26 +53,52 @@ Each command reads the whole store. That takes about 5 ms for 1,000 devices, and
 for 100,000.
 
 ## What's proved
-These are about the rules in src/rules, for any state and any input.
+**The rules,** in src/rules, for any state and any input:
 - A familiar device's registration takes effect if its sequence number is higher. Otherwise it's
-  refused and changes nothing. No operation forgets or lowers a device's number, or gives it
-  another address without a higher one.
+  refused and changes nothing.
 - An unfamiliar device is challenged, and only gets a binding from a registration that's confirmed.
   A confirmation takes effect unless the registration has expired or become stale.
-- No challenge is lost, and no verdict changes. An answer ends an open challenge, and timing out
-  ends every one whose registration has expired.
-- A lookup has all of the person's unexpired bindings and no others, by weight and then by how
-  recently they took effect. Clearing out expired bindings never removes a live one.
-- Replaying the record of a change, on the state before it, gives exactly the state after it.
+- A registration that takes effect is the most recent. Registering or answering changes no other
+  device's binding, and no other challenge.
+- An answer ends an open challenge, and timing out ends just those whose registrations have expired.
+- A lookup has each of the person's unexpired bindings once, and no others, by weight and then by
+  how recently they took effect.
+- Expiring removes exactly the selected bindings, returns them, and keeps their sequence numbers.
+  Clearing out expired bindings never removes a live one. No other rule removes a binding, except
+  by replacing it with a newer one.
+- After any series of writes and checkpoints, replaying the log's records gives the state that the
+  last write left.
+
+**The commands,** in src/main.stet:
+- No command saves a change that forgets or lowers a device's number, or gives it another address
+  without a higher one. None saves one that loses a challenge, changes a verdict, or makes a device
+  familiar without a confirmed challenge. A command that's added later has to prove the same.
+- The record that's handed to the log, and a checkpoint's snapshot, each replay to exactly the state
+  being saved. A command that may write only prints its answer after saving has succeeded.
+- A challenge is only given the answer that's on the command line. Only `expire` calls the rule that
+  removes bindings, with the selection that it was given. `lookup` replies with the rule's result,
+  for that person and the clock's time.
+
+The proofs stop at the log's functions, at the parsed command line, and where a result is turned
+into text. They don't say that a command finishes, or can't run out of memory.
+
+`stet prove --list-claims` says "no program uses it" of the claims in src/rules. It says that of any
+folder that package.stet marks `restricted`, even where main calls it. That mark is what keeps the
+rules away from files and the clock, so it stays. Main runs the very functions that are proved, and
+only `restart_restores` and `Registry.after` exist just for claims.
 
 ## What's only tested
-- That those records reach the disk and come back: through restarts, kills, power cuts, failing
-  disks and checkpoints, and with several commands at once. A write that's cut off before it's
-  acknowledged is kept whole or not at all.
-- That each command calls the right rule and prints its answer, with no binding twice, and that
-  `expire PERSON` removes the right bindings. The whole program is compared with a plain model.
+- That records reach the disk, and that each command starts from all of them: through restarts,
+  kills, power cuts, failing disks and checkpoints, and with several commands at once. A write
+  that's cut off before it's acknowledged is kept whole or not at all. Crashes in a checkpoint are
+  mostly tried with a small limit on the log's size, and only a few at the real 4 MiB.
+- That a store with a missing file, or a damaged or unreadable record, is refused.
+- The rest of each command: that it passes on the right registration and time, saves the state
+  that the rule left, and prints the right text and exit code. The whole program is compared with a
+  plain model, including batches and a clock that's set back.
 - Reading and writing batches.
 
+## What's checked as it runs
 Names, sequence numbers and times are checked as they come in, and the log as it's read. If a crash
 or a bad copy damages or cuts off the very end of the log, that looks like an unfinished write, and
 the store opens without it.
