@@ -203,6 +203,25 @@ test "a store that has lost one of its files is refused, and left as it is" with
   })
 }
 
+test "a store whose log was cut short doesn't go back to an old address" with scenarios {
+  with_office(() => {
+    for sequence in 6..=8 {
+      expect run_command("register ann desk sip:new{sequence} --sequence {sequence}").exit_code == 0
+    }
+
+    log = read_file_bytes("data/bindings.0") else panic("there's no log")
+    cut = log[..(log.find_bytes("sip:new6") else panic("the record isn't in the log"))]
+    write_file("data/bindings.0", cut)
+
+    for command in ["lookup ann", "export", "register ann desk sip:stale --sequence 7"] {
+      ran = run_command(command)
+      expect ran.exit_code == 4 and ran.stdout == ""
+    }
+
+    expect read_file_bytes("data/bindings.0") == copy cut
+  })
+}
+
 test "bad input changes nothing" with scenarios {
   with_office(() => {
     for arguments in [
