@@ -86,6 +86,60 @@ test "damage to an earlier record is reported" {
   expect add("third") fails :unreadable(_)
 }
 
+// Each place is a percentage of the part of the file that's in use.
+type Percent = Int where 0 <= it <= 100
+type Damage = cut(Percent) | zeroed_from(Percent) | flipped(Percent) | removed | outdated
+
+// Whether each write makes a checkpoint, if one is due.
+type Writes = List<Bool> where 1 <= it.size <= 6
+
+fn do_damage(name: Str, damage: Damage, earlier_files: Map<Text, List<u8>>) {
+  var contents = Fs.files.get(name) else panic("there's no {name}")
+  last_used = contents.find_last_where(byte => byte != 0) else 0
+  match damage {
+    :cut(place) => contents.truncate(last_used * place / 100)
+    :zeroed_from(place) => for at in last_used * place / 100..=last_used { contents[at] = 0 }
+    :flipped(place) => contents[last_used * place / 100] ^= 1
+    :outdated => contents = earlier_files.get(name) else []
+    :removed => {
+      _ = Fs.files.swap_remove(name)
+      return
+    }
+  }
+
+  Fs.files[name] = contents
+}
+
+test "whatever becomes of the log, the store has every write or is refused and left as it is" (
+  writes: Writes,
+  damages: [Damage?; 2],
+) {
+  var acknowledged = "", before_last_write = Map<Text, List<u8>>()
+  for index, has_checkpoint in writes {
+    before_last_write = Fs.files
+    record = "<{index}>".pad_end(50 << index)
+    add(record, if has_checkpoint { 1 } else { usual_checkpoint_size })
+    acknowledged += record
+  }
+
+  for index, damage in damages {
+    if damage is some(done) { do_damage(log_files[index], done, before_last_write) }
+  }
+
+  is_damaged = damages.any(damage => damage is not none)
+  damaged_files = copy Fs.files
+  found = saved() catch _ {
+    expect is_damaged
+    expect add("next") fails :unreadable(_)
+    expect Fs.files == damaged_files
+    return
+  }
+
+  expect found == acknowledged
+  add("next")
+  expect saved() == "{acknowledged}next"
+}
+
 test "a full disk refuses a write, and can still be read" {
   add("a")
   Disk.free_bytes = 0
