@@ -34,7 +34,9 @@
   That's how a handset signs off. `--answer confirm` accepts one from an unfamiliar device too.
 - Names and addresses are compared exactly, so Ann isn't ann. They can't be empty, have a control
   character, or begin or end with a space. A sequence number is 0 or more.
-- A store with one of its two files missing is refused by every command and left as it is, even if
-  that file was the spare one. An empty file by itself counts as no store, because a crash in the
-  very first write can leave one.
+- A store whose log has lost a write or one of its two files is refused by every command and left as
+  it is, even if that file was the spare one. Empty log files with no bindings.count are no store,
+  because a crash in the very first write can leave them.
+- A write is only acknowledged once it's counted in bindings.count. If that file is missing, the log
+  is taken as it is, and the next command that may write makes the file again.
 - One malformed row refuses a whole batch.

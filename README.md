@@ -37,8 +37,10 @@ tabs between them. A batch is CSV:
     ann,desk,sip:ann@10.0.0.8,2,0,2030-01-01T13:00:00Z
 
 An export leaves out challenges, and devices whose bindings were removed. For a full backup, copy
-the folder while no command is running. The store needs both bindings.0 and bindings.1, and is
-refused if one is missing.
+the folder while no command is running. The log is bindings.0 and bindings.1, and bindings.count
+says how many writes it should have. If either of the log's files is missing, or the log has lost
+writes, the store is refused. Restore a backup, or remove bindings.count to go on with the writes
+that a shortened log still has.
 
 | Exit code | Meaning |
 |-|-|
@@ -92,13 +94,14 @@ only `restart_restores` and `Registry.after` exist just for claims.
   kills, power cuts, failing disks and checkpoints, and with several commands at once. A write
   that's cut off before it's acknowledged is kept whole or not at all. Crashes in a checkpoint are
   mostly tried with a small limit on the log's size, and only a few at the real 4 MiB.
-- That a store with a missing file, or a damaged or unreadable record, is refused.
+- That a store is refused if its log has a missing file or a damaged or unreadable record, or has
+  lost an acknowledged write.
 - The rest of each command: that it passes on the right registration and time, saves the state
   that the rule left, and prints the right text and exit code. The whole program is compared with a
   plain model, including batches and a clock that's set back.
 - Reading and writing batches.
 
 ## What's checked as it runs
-Names, sequence numbers and times are checked as they come in, and the log as it's read. If a crash
-or a bad copy damages or cuts off the very end of the log, that looks like an unfinished write, and
-the store opens without it.
+Names, sequence numbers and times are checked as they come in, and the log as it's read. If a bad
+copy both cuts the log short and leaves out bindings.count, the store opens without the lost writes,
+and gives no warning.

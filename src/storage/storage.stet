@@ -1,5 +1,8 @@
 // Keeps records in a folder, without knowing what they mean. A record is saved whole or not at all.
 // Runs that share a folder take turns, so none sees a record that's still being written.
+//
+// By itself, a log that has lost its end looks like one whose last write never finished. So the
+// number of writes is kept in a file beside it, and a log that has fewer is refused.
 pub module
 
 import error
@@ -7,6 +10,10 @@ import io
 import server/wal
 
 const log_name = "bindings"
+const count_name = "bindings.count"
+
+// A checkpoint begins with a record of this and a number, which is how many writes it replaced.
+const count_prefix = "\u{0}earlier writes: "
 
 // A checkpoint is due once the log has grown by this many bytes, and by the size of the last one.
 pub const usual_checkpoint_size = 4 << 20
@@ -15,21 +22,22 @@ pub type Failure =
   | no_store
   | unreadable(reason: Text)
   | not_saved(reason: Text)
-  | maybe_saved(reason: Text)  // The disk failed, and the record couldn't be taken back.
+  | maybe_saved(reason: Text)  // The disk failed, and the record may be in the log.
 
 // Passes each record to `replay`, oldest first, which returns whether it could read it. This
 // writes nothing, so it works on a full disk.
 pub fn read(folder: Path, replay: fn([u8]) -> Bool) {
   _lock = take_turn(folder, shared: true)
-  if not has_log(folder) { fail Failure.no_store }
+  counted = read_count(folder)
+  if not has_log(folder, counted) { fail Failure.no_store }
 
-  wal.read(folder, log_name, replay) catch e { fail unreadable(e) }
+  read_log(folder, counted, replay)
 }
 
 pub type Mode = existing | create_if_missing
 
 // The log comes first so that it's closed first. Otherwise the next run could find it busy.
-pub unique type Writer { log: wal.BlockingLog, lock: io.Lock }
+pub unique type Writer { log: wal.BlockingLog, lock: io.Lock, folder: Path, writes: Int }
 
 // Replays the records as `read` does, and keeps other runs out until the Writer is dropped.
 pub fn open(
@@ -43,10 +51,22 @@ pub fn open(
   }
 
   lock = take_turn(folder, shared: false)
-  is_new = not has_log(folder)
+  counted = read_count(folder)
+  is_new = not has_log(folder, counted)
   if is_new and mode == :existing { fail Failure.no_store }
 
-  var log = wal.open_blocking(folder, log_name, replay) catch e { fail unreadable(e) }
+  // Opening the log cuts off a damaged end, so a store that's to be refused mustn't get that far.
+  if counted > 0 { read_log(folder, counted, _ => true) }
+
+  var writes = 0
+  var log = wal.open_blocking(
+    folder,
+    log_name,
+    record => count_and_replay(edit writes, record, replay),
+  ) catch e {
+    fail unreadable(e)
+  }
+
   log.set_checkpoint_size(checkpoint_size)
 
   // Until then a power cut could undo what was replayed, so not even a refusal may rest on it.
@@ -54,14 +74,21 @@ pub fn open(
     fail Failure.not_saved("the disk has no room to recover from a crash")
   }
 
-  Writer { log, lock }
+  // A run may have stopped between its record and its count, and this one's reply can rest on it.
+  if writes > counted {
+    save_count(folder, writes) catch e { fail Failure.not_saved(e.unquoted()) }
+  }
+
+  Writer { log, lock, folder, writes }
 }
 
-// Returns once the record is on the disk. When the log has grown long, it's replaced by `snapshot`,
-// which has to be one record that does the work of all of them, including this one.
+// Returns once the record is on the disk and counted. When the log has grown long, it's replaced by
+// `snapshot`, which has to be one record that does the work of all of them, including this one.
 pub fn Writer.commit(edit self, record: [u8], snapshot: fn() -> List<u8>) {
-  claim if succeeds { wal.BlockingLog.append returned _ }
+  require not record.starts_with(count_prefix)
+  claim if succeeds { wal.BlockingLog.append returned _ and save_count returned _ }
   claim before wal.BlockingLog.append(_, appended) { appended == record }
+  claim before save_count(_, _) { wal.BlockingLog.append returned _ }
   claim before wal.BlockingLog.checkpoint_if_due(_, _) { wal.BlockingLog.append returned _ }
 
   @log.append(record) catch e {
@@ -69,11 +96,53 @@ pub fn Writer.commit(edit self, record: [u8], snapshot: fn() -> List<u8>) {
     fail if e.had_no_effect() { Failure.not_saved(reason) } else { Failure.maybe_saved(reason) }
   }
 
-  @log.checkpoint_if_due(put => put_snapshot(snapshot(), put))
+  earlier_writes = @writes
+  @writes += 1
+  save_count(@folder, @writes) catch e { fail Failure.maybe_saved(e.unquoted()) }
+
+  @log.checkpoint_if_due(put => {
+    put("{count_prefix}{earlier_writes}")
+    put_snapshot(snapshot(), put)
+  })
 }
 
 // A claim can't name a callback's calls, so this gives main's claim about snapshots one to name.
 fn put_snapshot(snapshot: [u8], put: fn([u8])) { put(snapshot) }
+
+// Fails if the log has fewer writes than were counted.
+fn read_log(folder: Path, counted: Int, replay: fn([u8]) -> Bool) {
+  var writes = 0
+  wal.read(folder, log_name, record => count_and_replay(edit writes, record, replay)) catch e {
+    fail unreadable(e)
+  }
+
+  if writes < counted {
+    fail Failure.unreadable("its log has only {writes} of {counted} writes; restore a backup")
+  }
+}
+
+fn count_and_replay(edit writes: Int, record: [u8], replay: fn([u8]) -> Bool) -> Bool {
+  if record.strip_prefix(count_prefix) is some(digits) {
+    writes = digits.parse_digits(10) else return false
+    return true
+  }
+
+  writes += 1
+  replay(record)
+}
+
+// It's 0 if there's no such file, as in a store that hasn't finished a write.
+fn read_count(folder: Path) -> Int {
+  contents = io.read("{folder}/{count_name}") catch e {
+    if e.reason is :missing { return 0 }
+    fail Failure.unreadable(e.unquoted())
+  }
+
+  contents.strip_suffix("\n")?.parse_digits(10)
+    else fail Failure.unreadable("{count_name} is damaged; restore a backup")
+}
+
+fn save_count(folder: Path, writes: Int) { io.save("{folder}/{count_name}", "{writes}\n") }
 
 fn take_turn(folder: Path, shared: Bool) -> io.Lock {
   io.lock("{folder}/", shared: shared) catch e {
@@ -83,12 +152,12 @@ fn take_turn(folder: Path, shared: Bool) -> io.Lock {
 
 // The log is two files. Fails if one has been lost, since it may have held the latest records, and
 // opening the log would put an empty file in its place.
-fn has_log(folder: Path) -> Bool {
+fn has_log(folder: Path, counted: Int) -> Bool {
   match (file_size(folder, 0), file_size(folder, 1)) {
+    // A crash in the very first write can leave empty files.
+    (none | some(0), none | some(0)) if counted == 0 => false
     (some(_), some(_)) => true
-    // A crash in the very first write can leave one empty file.
-    (none, none) | (some(0), none) | (none, some(0)) => false
-    (none, some(_)) => fail lost_file(0)
+    (none, _) => fail lost_file(0)
     (some(_), none) => fail lost_file(1)
   }
 }

@@ -51,9 +51,13 @@ test "a lost file is reported, whichever of the two holds the records" {
   expect not Fs.files.has(lost)
 }
 
-test "an empty file by itself isn't a store, but can become one" {
+test "empty files by themselves aren't a store, but can become one" {
   io.make_folders("store")
   Fs.files[log_files[each(0, 1)]] = []
+  if each(false, true) {
+    for name in log_files { Fs.files[name] = [] }
+  }
+
   expect saved() fails :no_store
   expect open("store", :existing, _ => true) fails :no_store
 
@@ -138,6 +142,25 @@ test "whatever becomes of the log, the store has every write or is refused and l
   expect found == acknowledged
   add("next")
   expect saved() == "{acknowledged}next"
+}
+
+const count_file = "store/bindings.count"
+
+test "a count that was cut short isn't taken for a lower one" {
+  for _ in 0..12 { add("a") }
+  Fs.files[count_file] = copy each("", "1", "12").bytes
+  expect saved() fails :unreadable(_)
+  expect add("b") fails :unreadable(_)
+}
+
+test "a store whose count is missing or behind opens, and a writer brings the count up to date" {
+  add("a")
+  add("b".repeat(500), checkpoint_size: each(1, usual_checkpoint_size))
+  if each(false, true) { io.remove(count_file) } else { io.save(count_file, "1\n") }
+  expect saved().size == 501
+
+  _ = open("store", :existing, _ => true)
+  expect io.read_text(count_file) == "2\n"
 }
 
 test "a full disk refuses a write, and can still be read" {
