@@ -240,6 +240,22 @@ test "bad input changes nothing" with scenarios {
   })
 }
 
+test "a name can't begin or end with a space of any kind" with scenarios {
+  with_office(() => {
+    space = each("\u{a0}", "\u{2003}", "\u{202f}", "\u{3000}")
+    var names: List<Text> = ["ann", "desk", "sip:b"]
+    edit name = names[each(0..3)]
+    name = each("{space}{name}", "{name}{space}")
+
+    arguments = names.map(text => "'{text}'").join(" ")
+    expect run_command("register {arguments} --sequence 6 --answer confirm").exit_code == 2
+
+    batch = "{header}{names.join(",")},6,0,2030-01-01T13:00:00Z\n"
+    expect run_command("replay - --answer confirm", input: batch).exit_code == 2
+    expect run_command("list") == prints("{desk}\tlive\n")
+  })
+}
+
 test "lost output is reported" with scenarios {
   with_office(() => {
     process = start_command("list")
