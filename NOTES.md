@@ -33,7 +33,9 @@
 - A registration that has already expired, as with `--ttl 0s`, still replaces an older binding.
   That's how a handset signs off. `--answer confirm` accepts one from an unfamiliar device too.
 - Names and addresses are compared exactly, so Ann isn't ann. They can't be empty, have a control
-  character, or begin or end with a space. A sequence number is 0 or more.
+  character, or begin or end with a space of any kind. One that's already saved with a no-break or
+  other Unicode space at its edge can be looked up, exported and expired, but not registered again.
+- A sequence number is 0 or more.
 - A store whose log has lost a write or one of its two files is refused by every command and left as
   it is, even if that file was the spare one. Empty log files with no bindings.count are no store,
   because a crash in the very first write can leave them.

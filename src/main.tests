@@ -1,7 +1,7 @@
 // These tests run the real main on a simulated machine.
 import server/scenarios {
-  CommandResult, checkpoint, move_clock, read_file_bytes, remove_file, run_command, start_command,
-  write_file,
+  CommandResult, checkpoint, main_host, move_clock, read_file_bytes, remove_file, run_command,
+  start_command, write_file,
 }
 
 const noon = Moment.from_seconds(1_893_499_200)  // 2030-01-01T12:00:00Z
@@ -252,6 +252,22 @@ test "a name can't begin or end with a space of any kind" with scenarios {
 
     batch = "{header}{names.join(",")},6,0,2030-01-01T13:00:00Z\n"
     expect run_command("replay - --answer confirm", input: batch).exit_code == 2
+    expect run_command("list") == prints("{desk}\tlive\n")
+  })
+}
+
+test "a saved name with such a space can still be exported and removed" with scenarios {
+  with_office(() => {
+    person = "ann\u{a0}"
+    main_host().run_function(() => {
+      options = command.Register { sequence: 1, answer: :confirm }
+      registration = options.registration(Handset { person, device: "desk" }, "sip:b", noon)
+      store = Store { folder: "data", checkpoint_size: storage.usual_checkpoint_size }
+      _ = change(store, :existing, (edit registry) => registry.register(registration, :confirm))
+    })
+
+    expect run_command("export").stdout.contains("{person},desk,sip:b,1,")
+    expect run_command("expire '{person}'").stdout.starts_with("{person}\tdesk\tsip:b\t")
     expect run_command("list") == prints("{desk}\tlive\n")
   })
 }

@@ -3,7 +3,7 @@ pub module
 
 import csv
 import io
-import values { Binding, Contact, Expiry, Handset, Name, Registration, Sequence }
+import values { Binding, Contact, Expiry, Handset, Name, NewName, Registration, Sequence }
 import ./command { Invalid }
 
 data Row {
@@ -31,10 +31,15 @@ fn parse(text: Str) -> List<Registration> {
 
   rows = csv.decode<Row>(text, ',') catch e { fail Invalid { reason: "bad batch: {e}" } }
   rows.map(row => Registration {
-    handset: Handset { person: row.person, device: row.device },
+    handset: Handset { person: new_name(row.person), device: new_name(row.device) },
     sequence: row.sequence,
-    contact: Contact { address: row.address, weight: row.weight, expires: row.expires },
+    contact: Contact { address: new_name(row.address), weight: row.weight, expires: row.expires },
   })
+}
+
+// Row can't ask for this, since an export has to write every saved name.
+fn new_name(name: Name) -> NewName {
+  NewName.of(name) else fail Invalid { reason: "bad batch: \"{name}\" begins or ends with a space" }
 }
 
 // The oldest comes first, so that ties fall the same way after the batch is replayed.

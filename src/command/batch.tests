@@ -6,12 +6,14 @@ fn complaint(text: Str) -> Text {
 }
 
 test "an exported binding reads back the same" (
-  handset: Handset,
-  address: Name,
+  person: NewName,
+  device: NewName,
+  address: NewName,
   sequence: Sequence,
   weight: Int,
   seconds: u32,
 ) {
+  handset = Handset { person, device }
   contact = Contact { address, weight, expires: Moment.from_seconds(seconds) }
   expect parse(export([Binding { handset, sequence, contact, revision: 1 }]))
     == [Registration { handset, sequence, contact }]

@@ -2,7 +2,7 @@
 pub module
 
 import cli
-import values { Answer, Contact, Expiry, Handset, Name, Registration, Sequence }
+import values { Answer, Contact, Expiry, Handset, Name, NewName, Registration, Sequence }
 
 // Stores the addresses where each person's handsets can be reached.
 pub data Options {
@@ -11,9 +11,10 @@ pub data Options {
 }
 
 pub type Command =
-  | register(person: Name, device: Name, address: Name, Register)  // bind a device to an address
+  // bind a device to an address
+  | register(person: NewName, device: NewName, address: NewName, Register)
   | lookup(person: Name)  // print a person's live bindings, the most preferred first
-  | list  // print every binding, and whether it's live
+  | list                  // print every binding, and whether it's live
   // remove expired bindings, or else a person's or a device's
   | expire(person: Name?, device: Name?)
   | challenges                            // print every challenge, and how it ended

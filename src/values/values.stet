@@ -1,6 +1,8 @@
 // The plain values that the layers pass to each other.
 pub module
 
+import unicode
+
 // A person, a device or an address. Each is printed as one cell of a tab-separated line.
 pub type Name = Text
   where is_name(it), "can't be empty, have a control character, or begin or end with a space"
@@ -10,6 +12,10 @@ fn is_name(text: Str) -> Bool {
     and text.trim().size == text.size
     and text.chars.all(char => char >= ' ' and not char.is_unsafe_to_print())
 }
+
+// A name that may be registered. A saved one can have a space that isn't ASCII at its edge, so Name
+// can't rule those out: its store would no longer open.
+pub type NewName = Name where unicode.trim(it).size == it.size, "can't begin or end with a space"
 
 pub type Sequence = Int where it >= 0
 pub type Count = Int where it >= 0
