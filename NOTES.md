@@ -8,6 +8,15 @@
 - **What about a handset that starts counting again after a reset?** Its registrations are stale
   until it passes its old number, even after its binding has expired. Otherwise an old batch could
   bring back an old address. For now, register such a handset under a new device name.
+- **How is a lost or stolen handset shut out?** It can't be. After `expire ann desk` the device is
+  still familiar, so its next registration gets Ann's calls with no challenge. The alternative is
+  that expiring a person or a device by name makes it unfamiliar again.
+- **Should an export keep the numbers of removed bindings?** It doesn't, so in a store that's built
+  from one, an older batch with `--answer confirm` brings a removed address back. The alternative is
+  to export each as a row that has already expired.
+- **May a registration that has already expired be confirmed?** `--answer confirm` does so, and the
+  device is familiar from then on, but `confirm N` rejects the same one as timed out. The
+  alternative is to reject both, and then an export's expired rows would lose their numbers.
 
 ## Rules that must always hold
 1. An old registration never overwrites a newer one. It's refused, and changes nothing.

@@ -59,7 +59,8 @@ for 100,000.
 - A familiar device's registration takes effect if its sequence number is higher. Otherwise it's
   refused and changes nothing.
 - An unfamiliar device is challenged, and only gets a binding from a registration that's confirmed.
-  A confirmation takes effect unless the registration has expired or become stale.
+  A later confirmation takes effect unless the registration has expired or become stale. One that's
+  given with the registration always does.
 - A registration that takes effect is the most recent. Registering or answering changes no other
   device's binding, and no other challenge.
 - An answer ends an open challenge, and timing out ends just those whose registrations have expired.
