@@ -1,0 +1,50 @@
+// Opens a store that was written before there were call IDs.
+import codec
+import server/scenarios { CommandResult, run_command }
+import ./main
+
+// Ann's desk phone was challenged with the numbers 1, 5 and 9, and only challenge 2 was answered.
+// Bob's was confirmed with the number 8, and then its binding was removed.
+const log =
+  "CjIxODQyMTM0OTYgMSAKCjIwMTAwMDg2MTYgMTUggr+Q39OCk9eD/wRoAYPYXdaLpa4B4IN7KSvTIPqCF2GDpkNh"
+    + "bm5EZGVzawGDOQUZzg35RXNpcDphAB4AQI4oLXQNAoPYXdaLpa4C4IN7KSvTIPqCF2GDpkNhbm5EZGVzawWDOQUZ"
+    + "zg35RXNpcDpiAB4AQI4oLXQNA4PYXdaLpa4D4IN7KSvTIPqCF2GDpkNhbm5EZGVzawmDOQUZzg35RXNpcDpjAB4A"
+    + "QI4oLXQNBIPYXdaLpa4E4IN7KSvTIPqCF2GDpkNib2JEZGVzawiDOQUZzg35RXNpcDpkAB4AQI4oLXQNgooqBLZg"
+    + "AAoKMTM5MzI2MDc4MiAyNjYggr+Q39OCk9eD/wRiAoPYXdaLpa4CwK5Xg3spK9Mg+oIXYYOmQ2FubkRkZXNrBYM5"
+    + "BRnODflFc2lwOmIAHgBAjigtdA2CiioEtmKCF2GDpkNhbm5EZGVza4OOuSvTIPoBBYM5BRnODflFc2lwOmIAHgBA"
+    + "jigtdA0BCgoxNDY4MjczNTE1IDQwMyCCv5Df04KT14P/BGIEg9hd1oulrgTArleDeykr0yD6ghdhg6ZDYm9iRGRl"
+    + "c2sIgzkFGc4N+UVzaXA6ZAAeAECOKC10DYKKKgS2YoIXYYOmQ2JvYkRkZXNrg465K9Mg+gIIgzkFGc4N+UVzaXA6"
+    + "ZAAeAECOKC10DQIKCjQyNDAyNzI0NzMgNTQwIIK/kN/TgpPXg/8EYIKKKgS2YoIXYYOmQ2JvYkRkZXNrg465K9Mg"
+    + "+gII4AIKCjM4NTgyNjE1MSA9NjAwCg=="
+
+const spare =
+  "Ci0tLS0tLS0tLS0tLS0tLS0tLS0tLS0tLS0tLS0tLS0tLS0tLS0tLS0tLS0tLS0tLS0tLS0tLS0tLS0tLS0tCg=="
+
+fn decoded(base64: Str) -> List<u8> { codec.from_base64(base64) else panic("it's base64") }
+
+fn with_old_store(scene: fn()) {
+  scenarios.run(
+    main.main,
+    autostart: false,
+    files: [
+      ("data/bindings.0", decoded(log)),
+      ("data/bindings.1", decoded(spare)),
+      ("data/bindings.count", "4\n"),
+    ],
+    scene,
+  )
+}
+
+fn expect_line(command: Str, line: Str, exit_code: Int = 0) {
+  expect run_command(command) == CommandResult { exit_code, stdout: "{line}\n" }
+}
+
+test "an old store keeps its bindings, numbers and open challenges" with scenarios {
+  with_old_store(() => {
+    expect_line("list", "ann\tdesk\tsip:b\t5\t0\t2090-01-01T00:00:00.000Z\tlive")
+    expect_line("register bob desk sip:d --sequence 8", "stale: the stored sequence number is 8", 1)
+    expect_line("register bob desk sip:d --sequence 9", "accepted")
+    expect_line("confirm 1", "challenge 1: rejected (stale)", 1)
+    expect_line("confirm 3", "challenge 3: confirmed")
+  })
+}
