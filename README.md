@@ -24,7 +24,7 @@ creates it. Any number of commands may run at once.
 | `confirm N`, `reject N` | Ends challenge N. To answer at once, give `register` or `replay` `--answer confirm` or `--answer reject` |
 | `lookup PERSON` | Prints the unexpired bindings, highest weight first, and of equal weights the most recent |
 | `list` | Prints every binding, marked `live` or `expired` |
-| `challenges` | Prints every challenge, with its number first and its state last |
+| `challenges` | Prints every challenge, with its number first and its state last. With `--open`, only the open ones |
 | `expire` | Removes the bindings whose time has passed |
 | `expire PERSON [DEVICE]` | Removes that person's or that device's bindings now |
 | `export` | Prints every binding as a batch |

@@ -67,10 +67,10 @@ fn run(store: Store, request: Command) -> Reply {
     :expire(some(person), device) => change(store, :existing, (edit registry) => {
       replies.expired(registry.expire(selection(person, device)))
     })
-    :challenges => change(store, :existing, (edit registry) => {
+    :challenges(options) => change(store, :existing, (edit registry) => {
       // These verdicts are saved before they're shown, so setting the clock back can't undo them.
       _ = registry.time_out_challenges(Clock.now())
-      replies.challenges(registry.all_challenges())
+      replies.challenges(registry.all_challenges(), only_open: options.open)
     })
     :confirm(id) => answer_challenge(store, id, :confirm)
     :reject(id) => answer_challenge(store, id, :reject)

@@ -88,6 +88,19 @@ test "a challenge that's been shown as timed out stays rejected" with scenarios 
   })
 }
 
+test "challenges --open leaves out those that have ended, and saves what timed out" with scenarios {
+  with_office(() => {
+    _ = run_command("register bob desk sip:b --sequence 1 --ttl 1m")
+    _ = run_command("register bob soft sip:s --sequence 1")
+    set_clock(noon + 1m)
+    expect run_command("challenges --open")
+      == prints("3\tbob\tsoft\tsip:s\t1\t0\t2030-01-01T13:00:00.000Z\topen\n")
+
+    set_clock(noon)
+    expect run_command("confirm 2") == prints("challenge 2: rejected (timed out)\n", 1)
+  })
+}
+
 test "expire by itself only clears out what has run out of time" with scenarios {
   with_office(() => {
     _ = run_command("register bob desk sip:b --sequence 1")
@@ -164,6 +177,7 @@ test "a mistyped folder isn't taken for an empty store" with scenarios {
       "expire",
       "expire ann",
       "challenges",
+      "challenges --open",
       "confirm 1",
       "reject 1",
     )

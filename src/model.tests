@@ -19,7 +19,7 @@ type Step =
   | register(Request, Answer?)
   | replay(Batch, Answer?)
   | answer(id: ChallengeId, Answer)
-  | list_challenges
+  | list_challenges(only_open: Bool)
   | expire_all
   | expire_person(Person)
   | expire_device(Person, Device)
@@ -208,14 +208,15 @@ fn take_step(edit model: Model, step: Step, address: Str) {
       expect run_command(command, input: batch) == model.replay(entries, answer)
     }
     :answer(id, answer) => expect run_command("{answer.name} {id}") == model.answer(id, answer)
-    :list_challenges => {
+    :list_challenges(only_open) => {
       _ = model.time_out()
       var expected = List<Text>()
       for index, question in model.questions {
+        if only_open and question.state != "open" { continue }
         expected.push("{index + 1}\t{question.entry.cells()}\t{question.state}")
       }
 
-      expect_lines("challenges", expected)
+      expect_lines(if only_open { "challenges --open" } else { "challenges" }, expected)
     }
     :expire_all => {
       removed = model.remove(entry => entry.expires_at_hour <= hour)
@@ -254,7 +255,7 @@ fn compare_with_model(steps: [Step], checkpoint_size: Int) {
         })
         .sorted(),
     )
-    take_step(edit model, :list_challenges, "")
+    take_step(edit model, :list_challenges(false), "")
   })
 }
 

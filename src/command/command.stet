@@ -17,7 +17,7 @@ pub type Command =
   | list                  // print every binding, and whether it's live
   // remove expired bindings, or else a person's or a device's
   | expire(person: Name?, device: Name?)
-  | challenges                            // print every challenge, and how it ended
+  | challenges(Listing)                   // print every challenge, and how it ended
   | confirm(challenge: Int)               // let a challenged registration take effect
   | reject(challenge: Int)                // refuse a challenged registration
   | export                                // print every binding, as a batch in CSV
@@ -34,11 +34,16 @@ pub data Replay {
   answer: Answer?,  // answer every challenge at once
 }
 
+pub data Listing {
+  open: Bool,  // print only the open ones
+}
+
 pub type Lifetime = Duration where it >= 0s, "can't be negative"
 
 pub Options is cli.Cli { store as "--store FOLDER", command as "COMMAND" }
 pub Register is cli.Cli { answer as "--answer" }
 pub Replay is cli.Cli { answer as "--answer" }
+pub Listing is cli.Cli
 
 // Input that can't be acted on.
 pub data Invalid { reason: Text }

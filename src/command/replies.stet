@@ -72,9 +72,10 @@ pub fn answered(challenge: Challenge, answer: Answer) -> Reply {
   }
 }
 
-pub fn challenges(all: [Challenge]) -> Reply {
+pub fn challenges(all: [Challenge], only_open: Bool) -> Reply {
   var text = ""
   for challenge in all.sorted_by(each => each.id) {
+    if only_open and challenge.verdict is not none { continue }
     text.add("{challenge.id}\t{cells(challenge.registration)}\t{state_of(challenge.verdict)}\n")
   }
 
