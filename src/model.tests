@@ -72,7 +72,21 @@ fn Model.state_after(edit self, entry: Entry, answer: Answer?) -> Text {
   match answer {
     none => "open"
     some(:reject) => "rejected"
-    some(:confirm) => if @try_to_bind(entry) { "confirmed" } else { "rejected (stale)" }
+    some(:confirm) => {
+      if not @try_to_bind(entry) { return "rejected (stale)" }
+      @end_retries(entry)
+      "confirmed"
+    }
+  }
+}
+
+// The caller then sets the state of the one that was confirmed.
+fn Model.end_retries(edit self, confirmed: Entry) {
+  for edit question in @questions {
+    stays = question.entry.request.sequence > confirmed.request.sequence
+    if question.state == "open" and same_handset(question.entry, confirmed) and not stays {
+      question.state = "rejected (stale)"
+    }
   }
 }
 

@@ -1,6 +1,6 @@
 // Every challenge that has been raised, open or ended.
 import bytes { Bytes }
-import values { Challenge, Count, Registration, Verdict }
+import values { Challenge, Count, Handset, Registration, Verdict }
 
 // A challenge that's being handled. It has to be settled, or else held as an open challenge until
 // it's answered or its time runs out.
@@ -9,10 +9,38 @@ pub unique type Ticket { pub readonly id: Int, pub readonly registration: Regist
 pub type Challenges {
   pub readonly by_id: Map<Int, Challenge> = Map(),
   pub readonly last_id: Count = 0,
+  // Without this, each row that a batch confirms would search every challenge. It's only built when
+  // it's first needed, and isn't saved.
+  waiting: Waiting? = none,
 }
   claim every id, challenge in @by_id { challenge.id == id and id <= @last_id }
+  claim if @waiting is some(waiting) { has_every_open(waiting, @by_id) }
 
-pub Challenges is Bytes
+pub Challenges is Equal {
+  fn equals(self, other: Challenges) -> Bool { @by_id == other.by_id and @last_id == other.last_id }
+}
+
+// The numbers of each device's open challenges. Some may have ended since.
+type Waiting = Map<Handset, List<Int>>
+
+spec fn has_every_open(waiting: Waiting, by_id: Map<Int, Challenge>) -> Bool {
+  every id, challenge in by_id {
+    challenge.verdict is not none
+      or (waiting.get(challenge.registration.handset) is some(ids) and ids.has(id))
+  }
+}
+
+fn find_waiting(by_id: Map<Int, Challenge>) -> Waiting {
+  var waiting: Waiting = Map()
+  for _, challenge in by_id { note_if_open(edit waiting, challenge) }
+  waiting
+}
+
+fn note_if_open(edit waiting: Waiting, challenge: Challenge) {
+  if challenge.verdict is none {
+    waiting.get_or_insert(challenge.registration.handset, []).push(challenge.id)
+  }
+}
 
 pub fn Challenges.new() -> Challenges { Challenges {} }
 
@@ -33,10 +61,31 @@ pub fn Challenges.hold(edit self, take ticket: Ticket) -> Challenge {
   @record(take ticket, none)
 }
 
+// A confirmation also ends the device's other open challenges that it has made stale.
 pub fn Challenges.settle(edit self, take ticket: Ticket, verdict: Verdict) -> Challenge {
   proved require ticket.id <= @last_id
 
-  @record(take ticket, verdict)
+  challenge = @record(take ticket, verdict)
+  if verdict == :confirmed { @end_superseded(challenge.registration) }
+  challenge
+}
+
+fn Challenges.end_superseded(edit self, confirmed: Registration) {
+  var waiting = @waiting.take() else find_waiting(@by_id)
+  var still_open = List<Int>()
+  for id in waiting.swap_remove(confirmed.handset) else [] {
+    edit challenge = @by_id.get(id) else panic("no challenge is ever removed")
+    if challenge.verdict is not none { continue }
+
+    if challenge.registration.sequence > confirmed.sequence {
+      still_open.push(id)
+    } else {
+      challenge.verdict = :rejected(:stale)
+    }
+  }
+
+  if not still_open.is_empty() { waiting[confirmed.handset] = still_open }
+  @waiting = waiting
 }
 
 // Rejects the open challenges whose registrations have expired, and returns them.
@@ -57,12 +106,21 @@ fn Challenges.record(edit self, take ticket: Ticket, verdict: Verdict?) -> Chall
 
   Ticket { id, registration } = take ticket
   challenge = Challenge { id, registration, verdict }
+  if edit @waiting is some(waiting) { note_if_open(edit waiting, challenge) }
   @by_id[id] = challenge
   challenge
 }
 
-// Returns the challenges that are new or have changed.
-pub fn Challenges.changes_since(self, earlier: Challenges) -> Challenges {
+// The challenges that are new or have changed, as a record in the log holds them.
+pub type ChallengeChanges {
+  pub readonly by_id: Map<Int, Challenge> = Map(),
+  pub readonly last_id: Count = 0,
+}
+  claim every id, challenge in @by_id { challenge.id == id and id <= @last_id }
+
+pub ChallengeChanges is Bytes
+
+pub fn Challenges.changes_since(self, earlier: Challenges) -> ChallengeChanges {
   claim result.last_id == @last_id
   claim every id: Int {
     challenge = @by_id.get(id)
@@ -74,15 +132,16 @@ pub fn Challenges.changes_since(self, earlier: Challenges) -> Challenges {
     if earlier.by_id.get(id) != challenge { by_id[id] = challenge }
   }
 
-  Challenges { by_id, last_id: @last_id }
+  ChallengeChanges { by_id, last_id: @last_id }
 }
 
-pub fn Challenges.merge(edit self, changes: Challenges) {
+pub fn Challenges.merge(edit self, changes: ChallengeChanges) {
   claim @last_id == max(old @last_id, changes.last_id)
   claim every id: Int {
     @by_id.get(id) == (changes.by_id.get(id) else (old @by_id).get(id))
   }
 
+  @waiting = none
   @last_id = max(@last_id, changes.last_id)
   for id, challenge in changes.by_id { @by_id[id] = challenge }
 }

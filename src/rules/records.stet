@@ -3,7 +3,7 @@
 part of rules
 
 // Only the devices and challenges that changed. None is ever deleted, so that covers every change.
-type Changes { bindings: Bindings, challenges: Challenges }
+type Changes { bindings: Bindings, challenges: ChallengeChanges }
 
 Changes is Bytes { is_saved = true }
 

@@ -6,7 +6,7 @@ part records
 import bytes { Bytes }
 import values { Answer, Binding, Challenge, Handset, Outcome, Registration, Selection, Verdict }
 import ./bindings { Bindings, has_no_handset_twice, is_in_ringing_order, removed_only }
-import ./challenges { Challenges, Ticket }
+import ./challenges { ChallengeChanges, Challenges, Ticket }
 
 // The whole state of the store.
 pub type Registry { bindings: Bindings, challenges: Challenges }
@@ -85,11 +85,30 @@ spec fn took_effect(registration: Registration, was: Bindings, now: Bindings) ->
     }
 }
 
-// This challenge is stored, and no other has been added, changed or removed.
+// This challenge is stored. If it's confirmed, the ones that it supersedes have ended as stale. No
+// other has been added, changed or removed.
 spec fn stored_only(challenge: Challenge, was: Challenges, now: Challenges) -> Bool {
   every id: Int {
-    now.by_id.get(id) == if id == challenge.id { challenge } else { was.by_id.get(id) }
+    now.by_id.get(id)
+      == if id == challenge.id {
+        challenge
+      } else {
+        was.by_id.get(id).map(other => {
+          if supersedes(challenge, other) {
+            Challenge { ..other, verdict: :rejected(:stale) }
+          } else {
+            other
+          }
+        })
+      }
   }
+}
+
+spec fn supersedes(answered: Challenge, other: Challenge) -> Bool {
+  answered.verdict == :confirmed
+    and other.verdict is none
+    and other.registration.handset == answered.registration.handset
+    and other.registration.sequence <= answered.registration.sequence
 }
 
 pub fn Registry.new() -> Registry {

@@ -47,6 +47,62 @@ test "confirming an old challenge doesn't overwrite a newer binding" {
   expect registry.all_bindings() == newer
 }
 
+fn Registry.verdicts(self) -> List<Verdict?> {
+  @all_challenges().sorted_by(challenge => challenge.id).map(challenge => challenge.verdict)
+}
+
+test "confirming a challenge ends its device's others, unless their numbers are higher" {
+  var for_bob = ann("desk", 1)
+  for_bob.handset.person = "bob"
+  var registry = challenged([
+    ann("desk", 1),
+    ann("desk", 1, expires: 0),
+    ann("desk", 2),
+    ann("desk", 3),
+    ann("soft", 1),
+    for_bob,
+  ])
+  expect registry.verdict_after(1, :reject) == :rejected(:by_administrator)
+
+  if each(false, true) {
+    _ = registry.register(ann("desk", 2), :confirm)
+  } else {
+    _ = registry.register(ann("desk", 2), none)
+    _ = registry.answer(7, :confirm, at(0))
+  }
+
+  expect registry.verdicts() == [
+    :rejected(:by_administrator),
+    :rejected(:stale),
+    :rejected(:stale),
+    none,
+    none,
+    none,
+    :confirmed,
+  ]
+}
+
+test "a challenge that's raised or left open after one confirmation is ended by a later one" {
+  var registry = challenged([ann("desk", 1), ann("desk", 2), ann("desk", 3)])
+  expect registry.verdict_after(1, :confirm) == :confirmed
+  _ = registry.register(ann("soft", 1), none)
+
+  expect registry.verdict_after(3, :confirm) == :confirmed
+  _ = registry.register(ann("soft", 1), :confirm)
+  expect registry.verdicts()
+    == [:confirmed, :rejected(:stale), :confirmed, :rejected(:stale), :confirmed]
+}
+
+test "a challenge that's rejected, even as stale, ends no others" {
+  var registry = challenged([ann("desk", 1), ann("desk", 2), ann("desk", 3), ann("desk", 4)])
+  expect registry.verdict_after(1, :confirm) == :confirmed
+  expect registry.register(ann("desk", 9), none) == :accepted
+
+  expect registry.verdict_after(4, :confirm) == :rejected(:stale)
+  expect registry.verdict_after(3, :reject) == :rejected(:by_administrator)
+  expect registry.verdicts()[1] is none
+}
+
 test "an answer that comes when the registration has expired is too late" {
   var registry = challenged([ann("desk", 1, expires: 10)])
   expect registry.verdict_after(1, :confirm, now: 10) == :rejected(:timed_out)
