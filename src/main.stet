@@ -70,7 +70,7 @@ fn run(store: Store, request: Command) -> Reply {
     :challenges(options) => change(store, :existing, (edit registry) => {
       // These verdicts are saved before they're shown, so setting the clock back can't undo them.
       _ = registry.time_out_challenges(Clock.now())
-      replies.challenges(registry.all_challenges(), only_open: options.open)
+      replies.challenges(registry.all_challenges(), options.open, each => registry.is_reboot(each))
     })
     :confirm(id) => answer_challenge(store, id, :confirm)
     :reject(id) => answer_challenge(store, id, :reject)

@@ -46,6 +46,23 @@ test "an unfamiliar device is challenged" with scenarios {
   })
 }
 
+test "a rebooted handset counts from 1 again once it's confirmed" with scenarios {
+  with_office(() => {
+    rebooted = "ann\tdesk\tsip:b\t1\t0\t2030-01-01T13:00:00.000Z"
+    answer = each("", "--answer confirm", "--answer reject")
+    expect run_command("register ann desk sip:b --call-id b2 --sequence 1 {answer}")
+      == prints("challenge 2: open (reboot)\n", 3)
+    expect run_command("challenges --open") == prints("2\t{rebooted}\topen (reboot)\n")
+    expect run_command("lookup ann") == prints("{desk}\n")
+
+    expect run_command("confirm 2") == prints("challenge 2: confirmed\n")
+    expect run_command("register ann desk sip:a --sequence 6 {answer}")
+      == prints("stale: that call ID is retired\n", 1)
+    expect run_command("lookup ann") == prints("{rebooted}\n")
+    expect run_command("register ann desk sip:b --call-id b2 --sequence 2") == prints("accepted\n")
+  })
+}
+
 test "an expired binding is listed, but not looked up" with scenarios {
   with_office(() => {
     set_clock(noon + 1h)
@@ -245,6 +262,9 @@ test "bad input changes nothing" with scenarios {
       "ann desk sip:b --sequence 6 --ttl -1s",
       "ann desk sip:b --sequence 6 --ttl 80000000h",
       "ann desk '' --sequence 6",
+      "ann desk sip:b --sequence 6 --call-id ''",
+      "ann desk sip:b --sequence 6 --call-id 'a\t1'",
+      "ann desk sip:b --sequence 6 --call-id 'a1\u{a0}'",
       "ann desk 'sip:\tb' --sequence 6",
     ] {
       expect run_command("register {arguments}").exit_code == 2
@@ -274,7 +294,7 @@ test "a saved name with such a space can still be exported and removed" with sce
   with_office(() => {
     person = "ann\u{a0}"
     main_host().run_function(() => {
-      options = command.Register { sequence: 1, answer: :confirm }
+      options = command.Register { sequence: 1, call_id: none, answer: :confirm }
       registration = options.registration(Handset { person, device: "desk" }, "sip:b", noon)
       store = Store { folder: "data", checkpoint_size: storage.usual_checkpoint_size }
       _ = change(store, :existing, (edit registry) => registry.register(registration, :confirm))

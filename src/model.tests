@@ -7,10 +7,18 @@ import ./main
 
 type Person = ann | bob
 type Device = desk | soft
+type CallId = a | b | c
 type Small = Int where 0 <= it <= 3
 type Answer = confirm | reject
 
-data Request { person: Person, device: Device, sequence: Small, is_heavy: Bool, hours: Small }
+data Request {
+  person: Person,
+  device: Device,
+  call_id: CallId?,
+  sequence: Small,
+  is_heavy: Bool,
+  hours: Small,
+}
 
 type Batch = List<Request> where it.size <= 4
 type ChallengeId = Int where 0 <= it <= 6
@@ -53,10 +61,35 @@ fn same_handset(a: Entry, b: Entry) -> Bool {
   a.request.person == b.request.person and a.request.device == b.request.device
 }
 
+fn same_call(a: Entry, b: Entry) -> Bool {
+  same_handset(a, b) and a.request.call_id == b.request.call_id
+}
+
+fn Model.latest(self, entry: Entry) -> Entry? {
+  @history.last_where(past => same_handset(past, entry))
+}
+
+fn Model.is_reboot(self, entry: Entry) -> Bool {
+  @latest(entry) is not none and not @history.any(past => same_call(past, entry))
+}
+
+fn Model.is_retired(self, entry: Entry) -> Bool {
+  @latest(entry) is some(latest) and not same_call(latest, entry) and not @is_reboot(entry)
+}
+
+fn Model.shown_state(self, question: Question) -> Text {
+  if question.state == "open" and @is_reboot(question.entry) {
+    "open (reboot)"
+  } else {
+    question.state
+  }
+}
+
 fn Model.try_to_bind(edit self, entry: Entry) -> Bool {
-  if @history.any(
-    past => same_handset(past, entry) and past.request.sequence >= entry.request.sequence
-  ) {
+  if @is_retired(entry)
+      or @history.any(
+        past => same_call(past, entry) and past.request.sequence >= entry.request.sequence
+      ) {
     return false
   }
 
@@ -83,7 +116,8 @@ fn Model.state_after(edit self, entry: Entry, answer: Answer?) -> Text {
 // The caller then sets the state of the one that was confirmed.
 fn Model.end_retries(edit self, confirmed: Entry) {
   for edit question in @questions {
-    stays = question.entry.request.sequence > confirmed.request.sequence
+    stays = question.entry.request.call_id == confirmed.request.call_id
+      and question.entry.request.sequence > confirmed.request.sequence
     if question.state == "open" and same_handset(question.entry, confirmed) and not stays {
       question.state = "rejected (stale)"
     }
@@ -92,7 +126,16 @@ fn Model.end_retries(edit self, confirmed: Entry) {
 
 // This and the methods below return what the program should print, and how it should exit.
 fn Model.register(edit self, entry: Entry, answer: Answer?) -> CommandResult {
-  if @history.last_where(past => same_handset(past, entry))?.request.sequence is some(stored) {
+  if @is_retired(entry) {
+    return CommandResult { exit_code: 1, stdout: "stale: that call ID is retired\n" }
+  }
+
+  if @is_reboot(entry) {
+    @questions.push(Question { entry, state: "open" })
+    return CommandResult { exit_code: 3, stdout: "challenge {@questions.size}: open (reboot)\n" }
+  }
+
+  if @latest(entry)?.request.sequence is some(stored) {
     if @try_to_bind(entry) { return CommandResult { stdout: "accepted\n" } }
     return CommandResult { exit_code: 1, stdout: "stale: the stored sequence number is {stored}\n" }
   }
@@ -201,6 +244,7 @@ fn take_step(edit model: Model, step: Step, address: Str) {
     :register(request, answer) => {
       var command = "register {request.person.name} {request.device.name} {address}"
       command += " --sequence {request.sequence} --ttl {request.hours}h"
+      if request.call_id is some(id) { command += " --call-id {id.name}" }
       if request.is_heavy { command += " --weight 1" }
       if answer is some(given) { command += " --answer {given.name}" }
       entry = Entry { request, address, expires_at_hour: hour + request.hours }
@@ -211,7 +255,7 @@ fn take_step(edit model: Model, step: Step, address: Str) {
       for row, request in requests {
         // Unlike --ttl, a batch can give a time that has already passed.
         entries.push(Entry {
-          request,
+          request: Request { ..request, call_id: none },
           address: "{address}-{row}",
           expires_at_hour: hour + request.hours - 1,
         })
@@ -227,7 +271,7 @@ fn take_step(edit model: Model, step: Step, address: Str) {
       var expected = List<Text>()
       for index, question in model.questions {
         if only_open and question.state != "open" { continue }
-        expected.push("{index + 1}\t{question.entry.cells()}\t{question.state}")
+        expected.push("{index + 1}\t{question.entry.cells()}\t{model.shown_state(question)}")
       }
 
       expect_lines(if only_open { "challenges --open" } else { "challenges" }, expected)

@@ -48,3 +48,16 @@ test "an old store keeps its bindings, numbers and open challenges" with scenari
     expect_line("confirm 3", "challenge 3: confirmed")
   })
 }
+
+test "all that's in an old store has no call ID, which a reboot retires" with scenarios {
+  with_old_store(() => {
+    for id, person in ["ann", "bob"] {
+      register = "register {person} desk sip:new --sequence"
+      expect_line("{register} 1 --call-id b2", "challenge {5 + id}: open (reboot)", 3)
+      expect_line("confirm {5 + id}", "challenge {5 + id}: confirmed")
+      expect_line("{register} 99", "stale: that call ID is retired", 1)
+    }
+
+    expect_line("confirm 3", "challenge 3: rejected (stale)", 1)
+  })
+}

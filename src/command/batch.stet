@@ -32,6 +32,7 @@ fn parse(text: Str) -> List<Registration> {
   rows = csv.decode<Row>(text, ',') catch e { fail Invalid { reason: "bad batch: {e}" } }
   rows.map(row => Registration {
     handset: Handset { person: new_name(row.person), device: new_name(row.device) },
+    call_id: none,
     sequence: row.sequence,
     contact: Contact { address: new_name(row.address), weight: row.weight, expires: row.expires },
   })

@@ -15,8 +15,8 @@ test "an exported binding reads back the same" (
 ) {
   handset = Handset { person, device }
   contact = Contact { address, weight, expires: Moment.from_seconds(seconds) }
-  expect parse(export([Binding { handset, sequence, contact, revision: 1 }]))
-    == [Registration { handset, sequence, contact }]
+  expect parse(export([Binding { handset, call_id: none, sequence, contact, revision: 1 }]))
+    == [Registration { handset, call_id: none, sequence, contact }]
 }
 
 test "a batch may come from a spreadsheet, with its columns in any order" {

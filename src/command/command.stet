@@ -25,13 +25,14 @@ pub type Command =
 
 pub data Register {
   sequence: Sequence,  // the device's sequence number
+  call_id: NewName?,   // the ID that the device picked when it booted
   weight: Int = 0,     // a higher weight is preferred
   ttl: Lifetime = 1h,  // how long the binding lasts
-  answer: Answer?,     // answer a challenge at once, if there is one
+  answer: Answer?,     // answer an unfamiliar device's challenge at once
 }
 
 pub data Replay {
-  answer: Answer?,  // answer every challenge at once
+  answer: Answer?,  // answer every unfamiliar device's challenge at once
 }
 
 pub data Listing {
@@ -41,7 +42,7 @@ pub data Listing {
 pub type Lifetime = Duration where it >= 0s, "can't be negative"
 
 pub Options is cli.Cli { store as "--store FOLDER", command as "COMMAND" }
-pub Register is cli.Cli { answer as "--answer" }
+pub Register is cli.Cli { call_id as "--call-id ID", answer as "--answer" }
 pub Replay is cli.Cli { answer as "--answer" }
 pub Listing is cli.Cli
 
@@ -55,6 +56,7 @@ pub fn Register.registration(self, handset: Handset, address: Name, now: Moment)
 
   Registration {
     handset,
+    call_id: @call_id,
     sequence: @sequence,
     contact: Contact { address, weight: @weight, expires },
   }

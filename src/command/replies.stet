@@ -18,12 +18,14 @@ pub data Reply { text: Text, status: Status = :done }
 pub fn registered(outcome: Outcome) -> Reply {
   // Success is only reported for a registration that took effect.
   claim (result.status == :done)
-    == (outcome is :accepted or outcome is :challenged(Challenge { verdict: some(:confirmed), .. }))
+    == (outcome is :accepted
+      or (outcome is :challenged(challenge) | :rebooted(challenge)
+        and challenge.verdict == :confirmed))
 
   status: Status = match outcome {
     :accepted => :done
-    :stale(_) => :refused
-    :challenged(challenge) => match challenge.verdict {
+    :stale(_) | :retired => :refused
+    :challenged(challenge) | :rebooted(challenge) => match challenge.verdict {
       none => :challenged
       some(:confirmed) => :done
       some(:rejected(_)) => :refused
@@ -40,8 +42,10 @@ pub fn replayed(outcomes: [(Registration, Outcome)]) -> Reply {
     text.add("{cells(registration)}\t{describe(outcome)}\n")
   }
 
-  has_open_challenge =
-    outcomes.any(((_, outcome)) => outcome is :challenged(Challenge { verdict: none, .. }))
+  has_open_challenge = outcomes.any(((_, outcome)) => {
+    outcome is :challenged(challenge) | :rebooted(challenge) and challenge.verdict is none
+  })
+
   Reply { text, status: if has_open_challenge { :challenged } else { :done } }
 }
 
@@ -72,11 +76,13 @@ pub fn answered(challenge: Challenge, answer: Answer) -> Reply {
   }
 }
 
-pub fn challenges(all: [Challenge], only_open: Bool) -> Reply {
+pub fn challenges(all: [Challenge], only_open: Bool, is_reboot: fn(Registration) -> Bool) -> Reply {
   var text = ""
   for challenge in all.sorted_by(each => each.id) {
     if only_open and challenge.verdict is not none { continue }
-    text.add("{challenge.id}\t{cells(challenge.registration)}\t{state_of(challenge.verdict)}\n")
+    state =
+      state_of(challenge.verdict, challenge.verdict is none and is_reboot(challenge.registration))
+    text.add("{challenge.id}\t{cells(challenge.registration)}\t{state}\n")
   }
 
   Reply { text }
@@ -93,28 +99,32 @@ fn describe(outcome: Outcome) -> Text {
   match outcome {
     :accepted => "accepted"
     :stale(stored) => "stale: the stored sequence number is {stored}"
-    :challenged(challenge) => "challenge {challenge.id}: {state_of(challenge.verdict)}"
+    :retired => "stale: that call ID is retired"
+    :challenged(challenge) | :rebooted(challenge) =>
+      "challenge {challenge.id}: {state_of(challenge.verdict, outcome is :rebooted(_))}"
   }
 }
 
-table state_of(verdict: Verdict?) -> Str {
-  none                               => "open"
-  some(:confirmed)                   => "confirmed"
-  some(:rejected(:by_administrator)) => "rejected"
-  some(:rejected(:stale))            => "rejected (stale)"
-  some(:rejected(:timed_out))        => "rejected (timed out)"
+table state_of(verdict: Verdict?, is_reboot: Bool) -> Str {
+  none                               | false => "open"
+  none                               | true  => "open (reboot)"
+  some(:confirmed)                   | _     => "confirmed"
+  some(:rejected(:by_administrator)) | _     => "rejected"
+  some(:rejected(:stale))            | _     => "rejected (stale)"
+  some(:rejected(:timed_out))        | _     => "rejected (timed out)"
 }
 
 fn binding_cells(binding: Binding) -> Text {
   cells(Registration {
     handset: binding.handset,
+    call_id: binding.call_id,
     sequence: binding.sequence,
     contact: binding.contact,
   })
 }
 
 fn cells(registration: Registration) -> Text {
-  Registration { handset, sequence, contact } = registration
+  Registration { handset, sequence, contact, .. } = registration
   "{handset.person}\t{handset.device}\t{contact.address}\t{sequence}\t{contact.weight}\t"
     + time.format(contact.expires)
 }

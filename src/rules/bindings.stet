@@ -1,14 +1,22 @@
 // The familiar devices, and the binding that each has now.
 import bytes { Bytes }
-import values { Binding, Contact, Count, Handset, Registration, Selection, Sequence }
+import values { Binding, Contact, Count, Handset, Name, Registration, Selection, Sequence }
 
-// A device keeps its sequence number when it loses its contact, so that a late copy of an old
-// registration can't bring an old address back.
-pub data Device { sequence: Sequence, contact: Contact?, revision: Int }
+// A device keeps its call ID and sequence number when it loses its contact, so that a late copy of
+// an old registration can't bring an old address back.
+pub data Device { call_id: Name?, sequence: Sequence, contact: Contact?, revision: Int }
+
+// One handset's call ID.
+pub data Call { handset: Handset, id: Name? }
+
+// What the store knows of a registration's device and call ID.
+pub type Standing = unfamiliar | current(stored: Sequence) | reboot | retired
 
 pub type Bindings {
   pub readonly devices: Map<Handset, Device> = Map(),
   pub readonly last_revision: Count = 0,
+  // These are apart from the devices, so that a write needn't save a device's earlier IDs again.
+  pub readonly retired: Set<Call> = Set(),
 }
   claim every _, device in @devices { device.revision <= @last_revision }
 
@@ -16,44 +24,73 @@ pub Bindings is Bytes
 
 pub fn Bindings.new() -> Bindings { Bindings {} }
 
-// Returns none for an unfamiliar device.
-pub fn Bindings.sequence_of(self, handset: Handset) -> Sequence? { @devices.get(handset)?.sequence }
+pub fn Bindings.standing(self, registration: Registration) -> Standing {
+  if @retired.has(Call { handset: registration.handset, id: registration.call_id }) {
+    return :retired
+  }
+
+  device = @devices.get(registration.handset) else return :unfamiliar
+  if device.call_id == registration.call_id { :current(device.sequence) } else { :reboot }
+}
+
+pub spec fn Bindings.has_retired(self, handset: Handset, id: Name?) -> Bool {
+  @retired.has(Call { handset, id })
+}
+
+// This mustn't call `standing`, since it's what checks it.
+pub spec fn Bindings.is_stale(self, registration: Registration) -> Bool {
+  @has_retired(registration.handset, registration.call_id)
+    or (@devices.get(registration.handset) is some(stored)
+      and stored.call_id == registration.call_id
+      and stored.sequence >= registration.sequence)
+}
+
+// If the registration has another call ID than its device had, the old one has been retired. No
+// other has.
+pub spec fn retired_only(registration: Registration, was: Bindings, now: Bindings) -> Bool {
+  every call: Call {
+    now.retired.has(call)
+      == (was.retired.has(call)
+        or (call.handset == registration.handset
+          and call.id != registration.call_id
+          and was.devices.get(call.handset) is some(stored)
+          and call.id == stored.call_id))
+  }
+}
 
 // Makes the registration its device's binding, or returns false if it's stale.
 pub fn Bindings.bind(edit self, registration: Registration) -> Bool {
-  claim result == match (old self).devices.get(registration.handset) {
-    some(stored) => registration.sequence > stored.sequence
-    none => true
-  }
-
+  claim result == not (old self).is_stale(registration)
   claim result or identical(self, old self)
   claim if result {
     @devices.get(registration.handset) is some(device)
+      and device.call_id == registration.call_id
       and device.sequence == registration.sequence
       and device.contact == registration.contact
       and every _, earlier in old @devices { earlier.revision < device.revision }
   }
 
+  claim if result { retired_only(registration, old self, self) }
   claim every other: Handset {
     other == registration.handset or @devices.get(other) == (old @devices).get(other)
   }
 
-  if @sequence_of(registration.handset) is some(stored) and registration.sequence <= stored {
-    return false
+  Registration { handset, call_id, sequence, contact } = registration
+  match @standing(registration) {
+    :retired => return false
+    :current(stored) => if sequence <= stored { return false }
+    :reboot => @retired.put(Call { handset, id: @devices[handset].call_id })
+    :unfamiliar => {}
   }
 
   @last_revision += 1
-  @devices[registration.handset] = Device {
-    sequence: registration.sequence,
-    contact: registration.contact,
-    revision: @last_revision,
-  }
-
+  @devices[handset] = Device { call_id, sequence, contact, revision: @last_revision }
   true
 }
 
 pub spec fn Bindings.holds(self, binding: Binding) -> Bool {
   @devices.get(binding.handset) is some(device)
+    and device.call_id == binding.call_id
     and device.sequence == binding.sequence
     and device.contact == binding.contact
     and device.revision == binding.revision
@@ -90,7 +127,13 @@ pub fn Bindings.all(self) -> List<Binding> {
     invariant has_no_handset_twice(found)
 
     contact = device.contact else continue
-    found.push(Binding { handset, sequence: device.sequence, contact, revision: device.revision })
+    found.push(Binding {
+      handset,
+      call_id: device.call_id,
+      sequence: device.sequence,
+      contact,
+      revision: device.revision,
+    })
   }
 
   found
@@ -118,7 +161,7 @@ fn rings_before(a: Binding, b: Binding) -> Bool {
 // The selected devices have lost their contacts, and nothing else has changed. This mustn't call
 // `is_selected` or `is_live`, since it's what checks them.
 pub spec fn removed_only(selection: Selection, was: Bindings, now: Bindings) -> Bool {
-  every handset: Handset {
+  identical(now.retired, was.retired) and every handset: Handset {
     now.devices.get(handset) == was.devices.get(handset).map(device => {
       must_go = match selection {
         :expired_by(time) => device.contact is some(contact) and contact.expires <= time
@@ -156,7 +199,7 @@ fn is_selected(selection: Selection, handset: Handset, contact: Contact?) -> Boo
   }
 }
 
-// Returns the devices that are new or have changed.
+// Returns the devices that are new or have changed, and the call IDs that have been retired.
 pub fn Bindings.changes_since(self, earlier: Bindings) -> Bindings {
   claim result.last_revision == @last_revision
   claim every handset: Handset {
@@ -165,12 +208,16 @@ pub fn Bindings.changes_since(self, earlier: Bindings) -> Bindings {
       == if device != earlier.devices.get(handset) { device } else { none }
   }
 
+  claim every call: Call {
+    result.retired.has(call) == (@retired.has(call) and not earlier.retired.has(call))
+  }
+
   var devices = Map<Handset, Device>()
   for handset, device in @devices {
     if earlier.devices.get(handset) != device { devices[handset] = device }
   }
 
-  Bindings { devices, last_revision: @last_revision }
+  Bindings { devices, last_revision: @last_revision, retired: @retired.difference(earlier.retired) }
 }
 
 pub fn Bindings.merge(edit self, changes: Bindings) {
@@ -179,6 +226,11 @@ pub fn Bindings.merge(edit self, changes: Bindings) {
     @devices.get(handset) == (changes.devices.get(handset) else (old @devices).get(handset))
   }
 
+  claim every call: Call {
+    @retired.has(call) == ((old @retired).has(call) or changes.retired.has(call))
+  }
+
+  @retired.add_all(changes.retired)
   @last_revision = max(@last_revision, changes.last_revision)
   for handset, device in changes.devices { @devices[handset] = device }
 }

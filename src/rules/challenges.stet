@@ -77,7 +77,8 @@ fn Challenges.end_superseded(edit self, confirmed: Registration) {
     edit challenge = @by_id.get(id) else panic("no challenge is ever removed")
     if challenge.verdict is not none { continue }
 
-    if challenge.registration.sequence > confirmed.sequence {
+    other = challenge.registration
+    if other.call_id == confirmed.call_id and other.sequence > confirmed.sequence {
       still_open.push(id)
     } else {
       challenge.verdict = :rejected(:stale)

@@ -2,7 +2,8 @@
 // requests that led to them, so replaying it doesn't depend on the rules or on the clock.
 part of rules
 
-// Only the devices and challenges that changed. None is ever deleted, so that covers every change.
+// Only the devices, retired IDs and challenges that changed. None is ever deleted, so that covers
+// every change.
 type Changes { bindings: Bindings, challenges: ChallengeChanges }
 
 Changes is Bytes { is_saved = true }
@@ -39,6 +40,7 @@ pub spec fn Registry.follows(self, earlier: Registry) -> Bool {
   @bindings.last_revision >= earlier.bindings.last_revision
     and @challenges.last_id >= earlier.challenges.last_id
     and (every handset, _ in earlier.bindings.devices { @bindings.devices.has(handset) })
+    and (every call in earlier.bindings.retired { @bindings.retired.has(call) })
     and (every id, _ in earlier.challenges.by_id { @challenges.by_id.has(id) })
 }
 

@@ -5,18 +5,19 @@ part records
 
 import bytes { Bytes }
 import values { Answer, Binding, Challenge, Handset, Outcome, Registration, Selection, Verdict }
-import ./bindings { Bindings, has_no_handset_twice, is_in_ringing_order, removed_only }
+import ./bindings {
+  Bindings, Device, has_no_handset_twice, is_in_ringing_order, removed_only, retired_only,
+}
 import ./challenges { ChallengeChanges, Challenges, Ticket }
 
 // The whole state of the store.
 pub type Registry { bindings: Bindings, challenges: Challenges }
   claim every method except [replay] { never_goes_back(old @bindings, @bindings) }
+  claim every method except [replay] { shuts_out_retired(old @bindings, @bindings) }
   claim every method except [replay, expire] { drops_no_binding(old @bindings, @bindings) }
   claim every method except [replay] { @follows(old self) }
   claim every method except [replay] { keeps_challenges(old @challenges, @challenges) }
-  claim every method except [replay] {
-    admits_only_confirmed(old @bindings, @bindings, @challenges)
-  }
+  claim every method except [replay] { admits_only_confirmed(old self, self) }
 
 pub Registry is Equal
 
@@ -24,29 +25,49 @@ pub Registry is Equal
 pub spec fn Registry.keeps_rules_since(self, earlier: Registry) -> Bool {
   @follows(earlier)
     and never_goes_back(earlier.bindings, @bindings)
+    and shuts_out_retired(earlier.bindings, @bindings)
     and keeps_challenges(earlier.challenges, @challenges)
-    and every handset, _ in @bindings.devices {
-      earlier.bindings.devices.has(handset) or any _, challenge in @challenges.by_id {
-        challenge.verdict == :confirmed and challenge.registration.handset == handset
+    and every handset, device in @bindings.devices {
+      had_call_id(earlier.bindings, handset, device) or any id, challenge in @challenges.by_id {
+        is_newly_confirmed(id, challenge, earlier.challenges)
+          and challenge.registration.handset == handset
+          and challenge.registration.call_id == device.call_id
       }
     }
 }
 
-// No device is forgotten, and none gets another contact without a higher sequence number.
+// No device is forgotten. None gets another contact without a higher sequence number, unless its
+// call ID changes, and then the old one is retired.
 spec fn never_goes_back(was: Bindings, now: Bindings) -> Bool {
   every handset, earlier in was.devices {
     now.devices.get(handset) is some(device)
-      and (device.sequence > earlier.sequence
-        or device == earlier
-        or (device.sequence == earlier.sequence and device.contact is none))
+      and if device.call_id == earlier.call_id {
+        device.sequence > earlier.sequence
+          or device == earlier
+          or (device.sequence == earlier.sequence and device.contact is none)
+      } else {
+        now.has_retired(handset, earlier.call_id) and not was.has_retired(handset, device.call_id)
+      }
   }
 }
 
-// A binding stays exactly as it was, unless one with a higher sequence number replaces it.
+// A retired call ID stays retired, and no binding is made under it.
+spec fn shuts_out_retired(was: Bindings, now: Bindings) -> Bool {
+  (every call in was.retired { now.retired.has(call) }) and every handset, device in now.devices {
+    not was.has_retired(handset, device.call_id)
+      or device.contact is none
+      or was.devices.get(handset) == device
+  }
+}
+
+// A binding stays exactly as it was, unless one with a higher sequence number or another call ID
+// replaces it.
 spec fn drops_no_binding(was: Bindings, now: Bindings) -> Bool {
   every handset, earlier in was.devices {
     now.devices.get(handset) is some(device)
-      and (device == earlier or (device.sequence > earlier.sequence and device.contact is not none))
+      and (device == earlier
+        or ((device.sequence > earlier.sequence or device.call_id != earlier.call_id)
+          and device.contact is not none))
   }
 }
 
@@ -59,22 +80,35 @@ spec fn keeps_challenges(was: Challenges, now: Challenges) -> Bool {
   }
 }
 
-// A device only becomes familiar with the very registration that was confirmed.
-spec fn admits_only_confirmed(was: Bindings, now: Bindings, challenges: Challenges) -> Bool {
-  every handset, device in now.devices {
-    was.devices.has(handset) or any _, challenge in challenges.by_id {
-      challenge.verdict == :confirmed
+// A device only becomes familiar, or changes its call ID, with the very registration that was
+// confirmed.
+spec fn admits_only_confirmed(was: Registry, now: Registry) -> Bool {
+  every handset, device in now.bindings.devices {
+    had_call_id(was.bindings, handset, device) or any id, challenge in now.challenges.by_id {
+      is_newly_confirmed(id, challenge, was.challenges)
         and challenge.registration.handset == handset
+        and challenge.registration.call_id == device.call_id
         and challenge.registration.sequence == device.sequence
         and challenge.registration.contact == device.contact
     }
   }
 }
 
+spec fn had_call_id(was: Bindings, handset: Handset, device: Device) -> Bool {
+  was.devices.get(handset) is some(earlier) and earlier.call_id == device.call_id
+}
+
+spec fn is_newly_confirmed(id: Int, challenge: Challenge, was: Challenges) -> Bool {
+  challenge.verdict == :confirmed
+    and not (was.by_id.get(id) is some(earlier) and earlier.verdict is not none)
+}
+
 // The registration is its device's binding, and the most recent of all. No other device has
 // changed.
 spec fn took_effect(registration: Registration, was: Bindings, now: Bindings) -> Bool {
-  now.devices.get(registration.handset) is some(device)
+  retired_only(registration, was, now)
+    and now.devices.get(registration.handset) is some(device)
+    and device.call_id == registration.call_id
     and device.sequence == registration.sequence
     and device.contact == registration.contact
     and (every handset, other in now.devices {
@@ -108,7 +142,8 @@ spec fn supersedes(answered: Challenge, other: Challenge) -> Bool {
   answered.verdict == :confirmed
     and other.verdict is none
     and other.registration.handset == answered.registration.handset
-    and other.registration.sequence <= answered.registration.sequence
+    and (other.registration.call_id != answered.registration.call_id
+      or other.registration.sequence <= answered.registration.sequence)
 }
 
 pub fn Registry.new() -> Registry {
@@ -147,38 +182,66 @@ pub fn Registry.all_challenges(self) -> List<Challenge> {
   @challenges.by_id.values()
 }
 
+// Whether the device is familiar, and has never had this call ID.
+pub fn Registry.is_reboot(self, registration: Registration) -> Bool {
+  claim result
+    == (@bindings.devices.get(registration.handset) is some(stored)
+      and stored.call_id != registration.call_id
+      and not @bindings.has_retired(registration.handset, registration.call_id))
+
+  @bindings.standing(registration) == :reboot
+}
+
 // If the device is unfamiliar, its challenge gets `answer` at once, or stays open if that's none.
 pub fn Registry.register(edit self, registration: Registration, answer: Answer?) -> Outcome {
-  claim match (old @bindings).devices.get(registration.handset) {
-    some(stored) if registration.sequence > stored.sequence => result == :accepted
-      and took_effect(registration, old @bindings, @bindings)
-      and identical(@challenges, old @challenges)
-    some(stored) => result == :stale(stored.sequence) and identical(self, old self)
-    none => result is :challenged(_)
+  claim if (old @bindings).has_retired(registration.handset, registration.call_id) {
+    result == :retired and identical(self, old self)
+  } else {
+    match (old @bindings).devices.get(registration.handset) {
+      some(stored) if registration.call_id != stored.call_id => result is :rebooted(_)
+      some(stored) if registration.sequence > stored.sequence => result == :accepted
+        and took_effect(registration, old @bindings, @bindings)
+        and identical(@challenges, old @challenges)
+      some(stored) => result == :stale(stored.sequence) and identical(self, old self)
+      none => result is :challenged(_)
+    }
   }
 
-  claim if result is :challenged(challenge) {
+  claim if result is :challenged(challenge) | :rebooted(challenge) {
     challenge.registration == registration
       and stored_only(challenge, old @challenges, @challenges)
       and not (old @challenges).by_id.has(challenge.id)
-      and match answer {
-        some(:confirm) =>
-          challenge.verdict == :confirmed and took_effect(registration, old @bindings, @bindings)
-        some(:reject) => challenge.verdict == :rejected(:by_administrator)
-        none => challenge.verdict is none
+      and if challenge.verdict == :confirmed {
+        took_effect(registration, old @bindings, @bindings)
+      } else {
+        identical(@bindings, old @bindings)
       }
   }
 
-  claim if result is :challenged(_) and answer != :confirm { identical(@bindings, old @bindings) }
-
-  if @bindings.sequence_of(registration.handset) is some(stored) {
-    return if @bindings.bind(registration) { :accepted } else { :stale(stored) }
+  claim if result is :challenged(challenge) {
+    match answer {
+      some(:confirm) => challenge.verdict == :confirmed
+      some(:reject) => challenge.verdict == :rejected(:by_administrator)
+      none => challenge.verdict is none
+    }
   }
 
-  ticket = @challenges.raise(registration)
-  given = answer else return :challenged(@challenges.hold(take ticket))
-  verdict = carry_out(edit @bindings, registration, given)
-  :challenged(@challenges.settle(take ticket, verdict))
+  claim if result is :rebooted(challenge) { challenge.verdict is none }
+
+  match @bindings.standing(registration) {
+    :retired => :retired
+    :current(stored) => if @bindings.bind(registration) { :accepted } else { :stale(stored) }
+    :unfamiliar => {
+      ticket = @challenges.raise(registration)
+      given = answer else return :challenged(@challenges.hold(take ticket))
+      verdict = carry_out(edit @bindings, registration, given)
+      :challenged(@challenges.settle(take ticket, verdict))
+    }
+    :reboot => {
+      ticket = @challenges.raise(registration)
+      :rebooted(@challenges.hold(take ticket))
+    }
+  }
 }
 
 // Ends an open challenge, and returns it, or none if there's no such challenge. One that has
@@ -217,11 +280,7 @@ spec fn due_verdict(
 ) -> Verdict {
   if asked.contact.expires <= now { return :rejected(:timed_out) }
   if answer == :reject { return :rejected(:by_administrator) }
-
-  match bindings.devices.get(asked.handset) {
-    some(stored) if stored.sequence >= asked.sequence => :rejected(:stale)
-    else => :confirmed
-  }
+  if bindings.is_stale(asked) { :rejected(:stale) } else { :confirmed }
 }
 
 // A newer registration may have taken effect while the challenge was open, so it can be stale.

@@ -158,6 +158,41 @@ test "an unanswered challenge ends when its registration expires, even if the cl
   expect registry.time_out_challenges(at(20)).is_empty()
 }
 
+test "confirming a reboot ends the tries under other IDs, which are still new to the device" {
+  var registry = confirmed([ann("desk", 9, call_id: "a")])
+  for (call_id, sequence) in [("b", 1), ("b", 2), ("b", 3), ("c", 4)] {
+    expect registry.register(ann("desk", sequence, call_id: call_id), none) is :rebooted(_)
+  }
+
+  expect registry.verdict_after(3, :confirm) == :confirmed
+  expect registry.verdicts() == [:confirmed, :rejected(:stale), :confirmed, none, :rejected(:stale)]
+  expect not registry.is_reboot(ann("desk", 3, call_id: "b"))
+  expect registry.is_reboot(ann("desk", 4, call_id: each("c", "B")))
+}
+
+test "rejecting a reboot retires nothing" {
+  var registry = confirmed([ann("desk", 5, call_id: "a")])
+  expect registry.register(ann("desk", 1), none) is :rebooted(_)
+  expect registry.verdict_after(2, :reject) == :rejected(:by_administrator)
+
+  expect registry.register(ann("desk", 6, call_id: "a"), none) == :accepted
+  expect registry.register(ann("desk", 1), none) is :rebooted(_)
+}
+
+test "a device keeps its own call IDs through later reboots and expiring" {
+  var registry = confirmed([ann("desk", 5), ann("soft", 5, call_id: "a")])
+  for id, call_id in ["a", "b"] {
+    _ = registry.register(ann("desk", 1, call_id: call_id), none)
+    expect registry.verdict_after(3 + id, :confirm) == :confirmed
+  }
+
+  _ = registry.expire(each(:of_person("ann"), :expired_by(at(100))))
+  expect registry.register(ann("desk", 9, call_id: each(none, "a")), :confirm) == :retired
+  expect registry.register(ann("desk", 1, call_id: "b"), none) == :stale(1)
+  expect registry.register(ann("soft", 6, call_id: "a"), none) == :accepted
+  expect registry.register(ann("soft", 1), none) is :rebooted(_)
+}
+
 test "a record holds only what changed, and replaying it gives the later state" {
   earlier = confirmed([ann("desk", 1), ann("unchanged", 1)])
   var later = copy earlier

@@ -3,7 +3,7 @@ pub module
 
 import unicode
 
-// A person, a device or an address. Each is printed as one cell of a tab-separated line.
+// A person, a device, an address or a call ID. Each fits in one cell of a tab-separated line.
 pub type Name = Text
   where is_name(it), "can't be empty, have a control character, or begin or end with a space"
 
@@ -33,13 +33,21 @@ pub data Handset { person: Name, device: Name }
 // Where a handset can be reached, and until when. A higher weight is preferred.
 pub data Contact { address: Name, weight: Int, expires: Expiry }
 
-pub data Registration { handset: Handset, sequence: Sequence, contact: Contact }
+// A handset picks a new call ID each time it boots, and counts from 1 again. Having none counts as
+// one more ID.
+pub data Registration { handset: Handset, call_id: Name?, sequence: Sequence, contact: Contact }
 
 // A registration that has taken effect. One that took effect later has a higher revision, which
 // holds even if the clock is set back.
-pub data Binding { handset: Handset, sequence: Sequence, contact: Contact, revision: Int }
+pub data Binding {
+  handset: Handset,
+  call_id: Name?,
+  sequence: Sequence,
+  contact: Contact,
+  revision: Int,
+}
 
-// A registration from an unfamiliar device. It has no verdict while it's open.
+// A registration from an unfamiliar or a rebooted device. It has no verdict while it's open.
 pub data Challenge { id: Int, registration: Registration, verdict: Verdict? }
 
 pub type Verdict = confirmed | rejected(Rejection)
@@ -49,7 +57,12 @@ pub type Rejection = by_administrator | stale | timed_out
 pub type Answer = confirm | reject
 
 // What became of a registration.
-pub type Outcome = accepted | stale(stored: Sequence) | challenged(Challenge)
+pub type Outcome =
+  | accepted
+  | stale(stored: Sequence)
+  | retired                // Its call ID is one that the device has left behind.
+  | challenged(Challenge)  // The device is unfamiliar.
+  | rebooted(Challenge)    // The device is familiar, and has never had that call ID.
 
 // Which bindings to remove.
 pub type Selection = expired_by(Moment) | of_person(Name) | of_handset(Handset)
