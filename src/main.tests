@@ -185,6 +185,23 @@ test "an export replayed into a new store rings in the same order" with scenario
   })
 }
 
+test "an export only has a call_id column while one of its bindings has an ID" with scenarios {
+  with_office(() => {
+    _ = run_command("register bob desk sip:b --call-id b1 --sequence 1 --answer confirm")
+    exported = run_command("export").stdout
+    expect exported
+      == "person,device,address,call_id,sequence,weight,expires\n"
+        + "ann,desk,sip:a,,5,0,2030-01-01T13:00:00.000Z\n"
+        + "bob,desk,sip:b,b1,1,0,2030-01-01T13:00:00.000Z\n"
+
+    expect run_command("--store new replay - --answer confirm", input: exported).exit_code == 0
+    expect run_command("--store new export") == prints(exported)
+
+    _ = run_command("expire bob")
+    expect run_command("export") == prints("{header}ann,desk,sip:a,5,0,2030-01-01T13:00:00.000Z\n")
+  })
+}
+
 test "a mistyped folder isn't taken for an empty store" with scenarios {
   with_office(() => {
     command = each(

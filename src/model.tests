@@ -42,9 +42,8 @@ data Question { entry: Entry, state: Text }
 data Model { hour: Int = 0, history: List<Entry> = [], questions: List<Question> = [] }
 
 const start = Moment.from_seconds(1_893_499_200)
-const header = "person,device,address,sequence,weight,expires\n"
 
-fn Entry.cells(self, separator: Str = "\t") -> Text {
+fn Entry.cell_list(self) -> List<Text> {
   [
     "{@request.person.name}",
     "{@request.device.name}",
@@ -52,7 +51,22 @@ fn Entry.cells(self, separator: Str = "\t") -> Text {
     "{@request.sequence}",
     if @request.is_heavy { "1" } else { "0" },
     time.format(start + @expires_at_hour * 1h),
-  ].join(separator)
+  ]
+}
+
+fn Entry.cells(self) -> Text { @cell_list().join("\t") }
+
+fn batch_of(entries: [Entry]) -> Text {
+  has_ids = entries.any(entry => entry.request.call_id is not none)
+  var batch =
+    "person,device,address,{if has_ids { "call_id," } else { "" }}sequence,weight,expires\n"
+  for entry in entries {
+    var cells = entry.cell_list()
+    if has_ids { cells.insert(3, "{entry.request.call_id?.name else ""}") }
+    batch += "{cells.join(",")}\n"
+  }
+
+  batch
 }
 
 fn lines(texts: [Text]) -> Text { texts.map(text => "{text}\n").join("") }
@@ -255,15 +269,14 @@ fn take_step(edit model: Model, step: Step, address: Str) {
       for row, request in requests {
         // Unlike --ttl, a batch can give a time that has already passed.
         entries.push(Entry {
-          request: Request { ..request, call_id: none },
+          request,
           address: "{address}-{row}",
           expires_at_hour: hour + request.hours - 1,
         })
       }
 
       command = if answer is some(given) { "replay - --answer {given.name}" } else { "replay -" }
-      batch = header + lines(entries.map(entry => entry.cells(",")))
-      expect run_command(command, input: batch) == model.replay(entries, answer)
+      expect run_command(command, input: batch_of(entries)) == model.replay(entries, answer)
     }
     :answer(id, answer) => expect run_command("{answer.name} {id}") == model.answer(id, answer)
     :list_challenges(only_open) => {
@@ -300,11 +313,11 @@ fn take_step(edit model: Model, step: Step, address: Str) {
 fn compare_with_model(steps: [Step], checkpoint_size: Int) {
   scenarios.run(() => main.run_program(checkpoint_size), autostart: false, () => {
     var model = Model {}
-    expect run_command("replay -", input: header).exit_code == 0
+    expect run_command("replay -", input: batch_of([])).exit_code == 0
     for index, step in steps { take_step(edit model, step, "sip:{index}") }
 
     kept = model.history.filter(entry => not entry.is_removed)
-    expect run_command("export").stdout == header + lines(kept.map(entry => entry.cells(",")))
+    expect run_command("export").stdout == batch_of(kept)
     expect_lines(
       "list",
       kept

@@ -10,6 +10,7 @@ data Row {
   person: Name,
   device: Name,
   address: Name,
+  call_id: Name?,
   sequence: Sequence,
   weight: Int,
   expires: Expiry,
@@ -29,10 +30,11 @@ fn parse(text: Str) -> List<Registration> {
     fail Invalid { reason: "the batch is empty, without even a header" }
   }
 
-  rows = csv.decode<Row>(text, ',') catch e { fail Invalid { reason: "bad batch: {e}" } }
+  options = csv.RecordOptions { allow_missing: ["call_id"] }
+  rows = csv.decode<Row>(text, ',', options) catch e { fail Invalid { reason: "bad batch: {e}" } }
   rows.map(row => Registration {
     handset: Handset { person: new_name(row.person), device: new_name(row.device) },
-    call_id: none,
+    call_id: row.call_id.map(id => new_name(id)),
     sequence: row.sequence,
     contact: Contact { address: new_name(row.address), weight: row.weight, expires: row.expires },
   })
@@ -46,12 +48,16 @@ fn new_name(name: Name) -> NewName {
 // The oldest comes first, so that ties fall the same way after the batch is replayed.
 pub fn export(bindings: [Binding]) -> Text {
   var writer = csv.Writer.for_programs(',', line_ending: :lf)
-  writer.write_header<Row>()
+  var columns = csv.column_names<Row>()
+  if bindings.all(binding => binding.call_id is none) { columns.retain(name => name != "call_id") }
+  writer.write_row(columns)
+  writer.use_header(columns)
   for binding in bindings.sorted_by(each => each.revision) {
     writer.write_record(Row {
       person: binding.handset.person,
       device: binding.handset.device,
       address: binding.contact.address,
+      call_id: binding.call_id,
       sequence: binding.sequence,
       weight: binding.contact.weight,
       expires: binding.contact.expires,
