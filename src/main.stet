@@ -6,7 +6,7 @@ import io
 import rules { Registry }
 import storage
 import system
-import values { Answer, Handset, Name, Selection }
+import values { Answer, Handset, Name, Outcome, Registration, Selection }
 import command/batch
 import command/replies { Reply, Status }
 
@@ -32,6 +32,10 @@ fn run(store: Store, request: Command) -> Reply {
   claim before Registry.answer(_, id, answer, _) {
     (request is :confirm(asked) and id == asked and answer == :confirm)
       or (request is :reject(asked) and id == asked and answer == :reject)
+      or (last Registry.register returned :rebooted(challenge)
+        and id == challenge.id
+        and ((request is :register(_, _, _, options) and answer == options.reboot)
+          or (request is :replay(_, options) and answer == options.reboot)))
   }
 
   // Only `expire` removes bindings, and only those that it was asked to.
@@ -55,7 +59,7 @@ fn run(store: Store, request: Command) -> Reply {
     :register(person, device, address, options) => {
       registration = options.registration(Handset { person, device }, address, Clock.now())
       change(store, :create_if_missing, (edit registry) => {
-        replies.registered(registry.register(registration, options.answer))
+        replies.registered(register(edit registry, registration, options.answer, options.reboot))
       })
     }
     :lookup(person) => replies.bindings(load(store).lookup(person, Clock.now()))
@@ -78,10 +82,25 @@ fn run(store: Store, request: Command) -> Reply {
     :replay(file, options) => {
       registrations = batch.read(file.path())  // A slow pipe mustn't hold up other runs.
       change(store, :create_if_missing, (edit registry) => {
-        replies.replayed(registrations.map(each => (each, registry.register(each, options.answer))))
+        replies.replayed(registrations.map(each => {
+          (each, register(edit registry, each, options.answer, options.reboot))
+        }))
       })
     }
   }
+}
+
+// `answer` is only for an unfamiliar device, so that an old batch can't roll handsets back unasked.
+fn register(
+  edit registry: Registry,
+  registration: Registration,
+  answer: Answer?,
+  reboot: Answer?,
+) -> Outcome {
+  outcome = registry.register(registration, answer)
+  :rebooted(challenge) = outcome else return outcome
+  given = reboot else return outcome
+  :rebooted(registry.answer(challenge.id, given, Clock.now()) else panic("it was just raised"))
 }
 
 fn selection(person: Name, device: Name?) -> Selection {

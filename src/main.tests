@@ -63,6 +63,31 @@ test "a rebooted handset counts from 1 again once it's confirmed" with scenarios
   })
 }
 
+test "--reboot answers a reboot as confirm or reject would" with scenarios {
+  with_office(() => {
+    register = "register ann desk sip:b --call-id b2 --sequence 1"
+    expect run_command("{register} --answer confirm --reboot reject")
+      == prints("challenge 2: rejected\n", 1)
+    expect run_command("{register} --ttl 0s --reboot {each("confirm", "reject")}")
+      == prints("challenge 3: rejected (timed out)\n", 1)
+    expect run_command("lookup ann") == prints("{desk}\n")
+
+    expect run_command(register).exit_code == 3
+    expect run_command("{register} --answer reject --reboot confirm")
+      == prints("challenge 5: confirmed\n")
+    expect run_command("confirm 4") == prints("challenge 4: rejected (stale)\n", 1)
+    expect run_command("lookup ann") == prints("ann\tdesk\tsip:b\t1\t0\t2030-01-01T13:00:00.000Z\n")
+  })
+}
+
+test "--reboot doesn't answer for an unfamiliar device" with scenarios {
+  with_office(() => {
+    expect run_command(
+      "register ann soft sip:s --call-id s1 --sequence 1 --reboot {each("confirm", "reject")}"
+    ) == prints("challenge 2: open\n", 3)
+  })
+}
+
 test "an expired binding is listed, but not looked up" with scenarios {
   with_office(() => {
     set_clock(noon + 1h)
@@ -311,7 +336,7 @@ test "a saved name with such a space can still be exported and removed" with sce
   with_office(() => {
     person = "ann\u{a0}"
     main_host().run_function(() => {
-      options = command.Register { sequence: 1, call_id: none, answer: :confirm }
+      options = command.Register { sequence: 1, call_id: none, answer: :confirm, reboot: none }
       registration = options.registration(Handset { person, device: "desk" }, "sip:b", noon)
       store = Store { folder: "data", checkpoint_size: storage.usual_checkpoint_size }
       _ = change(store, :existing, (edit registry) => registry.register(registration, :confirm))

@@ -20,12 +20,14 @@ data Request {
   hours: Small,
 }
 
+data Answers { unfamiliar: Answer?, reboot: Answer? }
+
 type Batch = List<Request> where it.size <= 4
 type ChallengeId = Int where 0 <= it <= 6
 
 type Step =
-  | register(Request, Answer?)
-  | replay(Batch, Answer?)
+  | register(Request, Answers)
+  | replay(Batch, Answers)
   | answer(id: ChallengeId, Answer)
   | list_challenges(only_open: Bool)
   | expire_all
@@ -139,14 +141,20 @@ fn Model.end_retries(edit self, confirmed: Entry) {
 }
 
 // This and the methods below return what the program should print, and how it should exit.
-fn Model.register(edit self, entry: Entry, answer: Answer?) -> CommandResult {
+fn Model.register(edit self, entry: Entry, answers: Answers) -> CommandResult {
   if @is_retired(entry) {
     return CommandResult { exit_code: 1, stdout: "stale: that call ID is retired\n" }
   }
 
   if @is_reboot(entry) {
     @questions.push(Question { entry, state: "open" })
-    return CommandResult { exit_code: 3, stdout: "challenge {@questions.size}: open (reboot)\n" }
+    given = answers.reboot else return CommandResult {
+      exit_code: 3,
+      stdout: "challenge {@questions.size}: open (reboot)\n",
+    }
+
+    stdout = @answer(@questions.size, given).stdout
+    return CommandResult { exit_code: if stdout.contains("rejected") { 1 } else { 0 }, stdout }
   }
 
   if @latest(entry)?.request.sequence is some(stored) {
@@ -154,7 +162,7 @@ fn Model.register(edit self, entry: Entry, answer: Answer?) -> CommandResult {
     return CommandResult { exit_code: 1, stdout: "stale: the stored sequence number is {stored}\n" }
   }
 
-  state = @state_after(entry, answer)
+  state = @state_after(entry, answers.unfamiliar)
   @questions.push(Question { entry, state })
   exit_code = match state {
     "confirmed" => 0
@@ -165,10 +173,10 @@ fn Model.register(edit self, entry: Entry, answer: Answer?) -> CommandResult {
   CommandResult { exit_code, stdout: "challenge {@questions.size}: {state}\n" }
 }
 
-fn Model.replay(edit self, entries: [Entry], answer: Answer?) -> CommandResult {
+fn Model.replay(edit self, entries: [Entry], answers: Answers) -> CommandResult {
   var whole = CommandResult {}
   for entry in entries {
-    row = @register(entry, answer)
+    row = @register(entry, answers)
     whole.stdout += "{entry.cells()}\t{row.stdout}"
     if row.exit_code == 3 { whole.exit_code = 3 }
   }
@@ -251,20 +259,27 @@ fn set_clock(hour: Int) {
   move_clock(start + hour * 1h - Moment.from_ms(checkpoint().at))
 }
 
+fn Answers.options(self) -> Text {
+  var options = ""
+  if @unfamiliar is some(given) { options += " --answer {given.name}" }
+  if @reboot is some(given) { options += " --reboot {given.name}" }
+  options
+}
+
 fn take_step(edit model: Model, step: Step, address: Str) {
   hour = model.hour
   set_clock(hour)
   match step {
-    :register(request, answer) => {
+    :register(request, answers) => {
       var command = "register {request.person.name} {request.device.name} {address}"
       command += " --sequence {request.sequence} --ttl {request.hours}h"
       if request.call_id is some(id) { command += " --call-id {id.name}" }
       if request.is_heavy { command += " --weight 1" }
-      if answer is some(given) { command += " --answer {given.name}" }
+      command += answers.options()
       entry = Entry { request, address, expires_at_hour: hour + request.hours }
-      expect run_command(command) == model.register(entry, answer)
+      expect run_command(command) == model.register(entry, answers)
     }
-    :replay(requests, answer) => {
+    :replay(requests, answers) => {
       var entries = List<Entry>()
       for row, request in requests {
         // Unlike --ttl, a batch can give a time that has already passed.
@@ -275,8 +290,8 @@ fn take_step(edit model: Model, step: Step, address: Str) {
         })
       }
 
-      command = if answer is some(given) { "replay - --answer {given.name}" } else { "replay -" }
-      expect run_command(command, input: batch_of(entries)) == model.replay(entries, answer)
+      command = "replay -{answers.options()}"
+      expect run_command(command, input: batch_of(entries)) == model.replay(entries, answers)
     }
     :answer(id, answer) => expect run_command("{answer.name} {id}") == model.answer(id, answer)
     :list_challenges(only_open) => {
@@ -331,22 +346,43 @@ fn compare_with_model(steps: [Step], checkpoint_size: Int) {
 }
 
 // Registrations are what make the other steps matter, so every round has one.
-type Rounds = List<(Request, Answer?, Step)> where it.size <= 10
+type Rounds = List<(Request, Answers, Step)> where it.size <= 10
 
 test "the program agrees with a plain model" (rounds: Rounds, has_checkpoints: Bool)
     with scenarios {
   set_time_limit(120s)
   var steps = List<Step>()
-  for (request, answer, step) in rounds { steps.extend([:register(request, answer), step]) }
+  for (request, answers, step) in rounds { steps.extend([:register(request, answers), step]) }
   compare_with_model(steps, if has_checkpoints { 1 } else { storage.usual_checkpoint_size })
 }
 
 // Here every round has a batch, whose rows often name the same handset.
-type BatchRounds = List<(Batch, Answer?, Step)> where it.size <= 6
+type BatchRounds = List<(Batch, Answers, Step)> where it.size <= 6
 
 test "batches agree with the model" (rounds: BatchRounds, has_checkpoints: Bool) with scenarios {
   set_time_limit(120s)
   var steps = List<Step>()
-  for (batch, answer, step) in rounds { steps.extend([:replay(batch, answer), step]) }
+  for (batch, answers, step) in rounds { steps.extend([:replay(batch, answers), step]) }
   compare_with_model(steps, if has_checkpoints { 1 } else { storage.usual_checkpoint_size })
+}
+
+// Spread over four handsets, few steps would reach a second reboot or its retries.
+test "one familiar handset's reboots agree with the model" (rounds: BatchRounds) with scenarios {
+  set_time_limit(120s)
+  first = Request {
+    person: :ann,
+    device: :desk,
+    call_id: none,
+    sequence: 1,
+    is_heavy: false,
+    hours: 3,
+  }
+
+  var steps: List<Step> = [:register(first, Answers { unfamiliar: :confirm, reboot: none })]
+  for (batch, answers, step) in rounds {
+    rows = batch.map(request => Request { ..request, person: :ann, device: :desk })
+    steps.extend([:replay(rows, answers), step, :list_challenges(true)])
+  }
+
+  compare_with_model(steps, storage.usual_checkpoint_size)
 }

@@ -29,10 +29,12 @@ pub data Register {
   weight: Int = 0,     // a higher weight is preferred
   ttl: Lifetime = 1h,  // how long the binding lasts
   answer: Answer?,     // answer an unfamiliar device's challenge at once
+  reboot: Answer?,     // answer a reboot's challenge at once
 }
 
 pub data Replay {
   answer: Answer?,  // answer every unfamiliar device's challenge at once
+  reboot: Answer?,  // answer every reboot's challenge at once
 }
 
 pub data Listing {
@@ -42,8 +44,12 @@ pub data Listing {
 pub type Lifetime = Duration where it >= 0s, "can't be negative"
 
 pub Options is cli.Cli { store as "--store FOLDER", command as "COMMAND" }
-pub Register is cli.Cli { call_id as "--call-id ID", answer as "--answer" }
-pub Replay is cli.Cli { answer as "--answer" }
+
+pub Register is cli.Cli {
+  call_id as "--call-id ID", answer as "--answer", reboot as "--reboot"
+}
+
+pub Replay is cli.Cli { answer as "--answer", reboot as "--reboot" }
 pub Listing is cli.Cli
 
 // Input that can't be acted on.
