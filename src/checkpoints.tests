@@ -10,8 +10,8 @@ const header = "person,device,address,sequence,weight,expires\n"
 const far = "2090-01-01T00:00:00.000Z"
 
 // Ann has two phones of equal weight, and the one that was added first is the most recent. Bob's
-// binding has been removed, at sequence number 8. Challenge 5 was rejected, and 6 is open. The
-// tests make their writes to Cy's phone.
+// binding has been removed, at sequence number 8. Challenge 5 was rejected, and 6 is open. Di's
+// phone has left the call ID d1 for d2. The tests make their writes to Cy's phone.
 fn fill_store(program: Str) {
   for (command, rows, exit_code) in [
     ("replay - --answer confirm", "ann,desk,sip:a,1,0,{far}\nann,soft,sip:s,1,0,{far}\n", 0),
@@ -22,6 +22,12 @@ fn fill_store(program: Str) {
     ("replay -", "ann,home,sip:h,1,0,{far}\n", 3),
   ] {
     expect run_command(command, input: header + rows, program: program).exit_code == exit_code
+  }
+
+  for id in ["d1", "d2"] {
+    register =
+      "register di desk sip:{id} --call-id {id} --sequence 1 --answer confirm --reboot confirm"
+    expect run_command(register, program: program).exit_code == 0
   }
 
   expect not has_had_checkpoint()
@@ -45,8 +51,11 @@ fn expect_nothing_lost() {
   expect run_command("challenges").exit_code == 0
   expect run_command("register bob desk sip:b --sequence 8")
     == CommandResult { exit_code: 1, stdout: "stale: the stored sequence number is 8\n" }
+  expect run_command("register di desk sip:d --call-id d1 --sequence 2").stdout
+    == "stale: that call ID is retired\n"
+  expect run_command("register di desk sip:d --call-id d2 --sequence 2").stdout == "accepted\n"
   expect run_command("confirm 5").stdout == "challenge 5: rejected\n"
-  expect run_command("register ann spy sip:x --sequence 2").stdout == "challenge 7: open\n"
+  expect run_command("register ann spy sip:x --sequence 2").stdout == "challenge 9: open\n"
   expect run_command("confirm 6").stdout == "challenge 6: confirmed\n"
   expect addresses("ann") == "sip:h sip:a sip:s"
 }

@@ -1,7 +1,7 @@
 // Runs the real main through crashes, power cuts and failing disks, and beside other runs.
 import server/scenarios {
   CommandResult, check_all_or_nothing, check_concurrent, main_host, power_loss, run_command,
-  set_disk_fault, start_command, wait,
+  set_disk_fault, start_command, wait, write_file,
 }
 import storage
 import ./main
@@ -62,6 +62,39 @@ test "two commands at once act as if one ran after the other" with scenarios {
     ("lookup ann", "replay newest"),
   )
   with_office(() => check_concurrent(first, second, reads: reads))
+}
+
+// Ann's desk phone has rebooted twice. Challenges 4 and 5 are for the ID b2, and 6 is for c3.
+fn with_reboots(scene: fn()) {
+  with_office(() => {
+    write_file(
+      "reboots",
+      "person,device,address,call_id,sequence,weight,expires\n"
+        + "ann,desk,sip:b,b2,1,0,2090-01-01T00:00:00Z\n"
+        + "ann,desk,sip:b,b2,2,0,2090-01-01T00:00:00Z\n"
+        + "ann,desk,sip:c,c3,1,0,2090-01-01T00:00:00Z\n",
+    )
+    expect run_command("replay reboots").exit_code == 3
+    scene()
+  })
+}
+
+test "whatever fails, a reboot's binding, retired ID and ended retries are one write"
+    with scenarios {
+  set_time_limit(120s)
+  with_reboots(() => {
+    check_all_or_nothing(each("confirm 5", "replay reboots --reboot confirm"), reads: [
+      "export",
+      "challenges",
+      "register ann desk sip:a --sequence 5",
+    ])
+  })
+}
+
+test "a reboot that's confirmed beside another command acts as if one ran first" with scenarios {
+  set_time_limit(120s)
+  other = each("confirm 4", "confirm 6", "replay newest", "replay reboots --reboot confirm")
+  with_reboots(() => check_concurrent("confirm 5", other, reads: ["export", "challenges"]))
 }
 
 test "two runs can both be the first to use a store" with scenarios {
