@@ -82,7 +82,10 @@ fn run(store: Store, request: Command) -> Reply {
     :replay(file, options) => {
       registrations = batch.read(file.path())  // A slow pipe mustn't hold up other runs.
       change(store, :create_if_missing, (edit registry) => {
+        spec saved = registry
         replies.replayed(registrations.map(each => {
+          invariant registry.keeps_rules_since(saved)
+
           (each, register(edit registry, each, options.answer, options.reboot))
         }))
       })
@@ -97,6 +100,8 @@ fn register(
   answer: Answer?,
   reboot: Answer?,
 ) -> Outcome {
+  claim registry.keeps_rules_since(old registry)
+
   outcome = registry.register(registration, answer)
   :rebooted(challenge) = outcome else return outcome
   given = reboot else return outcome

@@ -30,9 +30,11 @@ spec fn has_every_open(waiting: Waiting, by_id: Map<Int, Challenge>) -> Bool {
   }
 }
 
-fn find_waiting(by_id: Map<Int, Challenge>) -> Waiting {
+fn Challenges.find_waiting(self) -> Waiting {
+  claim has_every_open(result, @by_id)
+
   var waiting: Waiting = Map()
-  for _, challenge in by_id { note_if_open(edit waiting, challenge) }
+  for _, challenge in @by_id { note_if_open(edit waiting, challenge) }
   waiting
 }
 
@@ -71,22 +73,46 @@ pub fn Challenges.settle(edit self, take ticket: Ticket, verdict: Verdict) -> Ch
 }
 
 fn Challenges.end_superseded(edit self, confirmed: Registration) {
-  var waiting = @waiting.take() else find_waiting(@by_id)
-  var still_open = List<Int>()
-  for id in waiting.swap_remove(confirmed.handset) else [] {
-    edit challenge = @by_id.get(id) else panic("no challenge is ever removed")
-    if challenge.verdict is not none { continue }
-
-    other = challenge.registration
-    if other.call_id == confirmed.call_id and other.sequence > confirmed.sequence {
-      still_open.push(id)
-    } else {
-      challenge.verdict = :rejected(:stale)
-    }
+  claim @last_id == old @last_id
+  claim every id: Int {
+    @by_id.get(id) == (old @by_id).get(id).map(other => after_confirming(confirmed, other))
   }
 
-  if not still_open.is_empty() { waiting[confirmed.handset] = still_open }
+  var waiting = @waiting.take() else @find_waiting()
+  if edit waiting.get(confirmed.handset) is some(ids) {
+    for done, id in ids {
+      invariant every key: Int {
+        @by_id.get(key) == (old @by_id).get(key).map(other => {
+          if ids[..done].has(key) { after_confirming(confirmed, other) } else { other }
+        })
+      }
+
+      edit other = @by_id[id]
+      if other.verdict is none and supersedes(confirmed, other.registration) {
+        other.verdict = :rejected(:stale)
+      }
+    }
+
+    ids.retain(id => @by_id[id].verdict is none)
+  }
+
   @waiting = waiting
+}
+
+fn supersedes(confirmed: Registration, other: Registration) -> Bool {
+  other.handset == confirmed.handset
+    and (other.call_id != confirmed.call_id or other.sequence <= confirmed.sequence)
+}
+
+// What another challenge has to be once this registration's is confirmed. This mustn't call
+// `supersedes`, since it's what checks it.
+pub spec fn after_confirming(confirmed: Registration, other: Challenge) -> Challenge {
+  asked = other.registration
+  is_left_alone = other.verdict is not none
+    or asked.handset != confirmed.handset
+    or (asked.call_id == confirmed.call_id and asked.sequence > confirmed.sequence)
+
+  if is_left_alone { other } else { Challenge { ..other, verdict: :rejected(:stale) } }
 }
 
 // Rejects the open challenges whose registrations have expired, and returns them.

@@ -13,10 +13,17 @@ pub fn Registry.record_since(self, earlier: Registry) -> List<u8> {
   proved require @follows(earlier)
   claim earlier.after(result) == self
 
-  bytes.encode(Changes {
+  changes = Changes {
     bindings: @bindings.changes_since(earlier.bindings),
     challenges: @challenges.changes_since(earlier.challenges),
-  })
+  }
+
+  record = bytes.encode(changes)
+  prove bytes.try_decode<Changes>(record) == changes
+  prove earlier.after(record) is some(next) and next.challenges == @challenges
+  prove earlier.after(record) is some(next) and next.bindings.devices == @bindings.devices
+  prove earlier.after(record) is some(next) and next.bindings.retired == @bindings.retired
+  record
 }
 
 // Returns one record that turns a new registry into this one.

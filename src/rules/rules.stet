@@ -8,7 +8,7 @@ import values { Answer, Binding, Challenge, Handset, Outcome, Registration, Sele
 import ./bindings {
   Bindings, Device, has_no_handset_twice, is_in_ringing_order, removed_only, retired_only,
 }
-import ./challenges { ChallengeChanges, Challenges, Ticket }
+import ./challenges { ChallengeChanges, Challenges, Ticket, after_confirming }
 
 // The whole state of the store.
 pub type Registry { bindings: Bindings, challenges: Challenges }
@@ -126,24 +126,20 @@ spec fn stored_only(challenge: Challenge, was: Challenges, now: Challenges) -> B
     now.by_id.get(id)
       == if id == challenge.id {
         challenge
+      } else if challenge.verdict == :confirmed {
+        was.by_id.get(id).map(other => after_confirming(challenge.registration, other))
       } else {
-        was.by_id.get(id).map(other => {
-          if supersedes(challenge, other) {
-            Challenge { ..other, verdict: :rejected(:stale) }
-          } else {
-            other
-          }
-        })
+        was.by_id.get(id)
       }
   }
 }
 
-spec fn supersedes(answered: Challenge, other: Challenge) -> Bool {
-  answered.verdict == :confirmed
-    and other.verdict is none
-    and other.registration.handset == answered.registration.handset
-    and (other.registration.call_id != answered.registration.call_id
-      or other.registration.sequence <= answered.registration.sequence)
+// Every challenge that had ended, or that's for another device, is as it was.
+spec fn spares_others(handset: Handset, was: Challenges, now: Challenges) -> Bool {
+  every id, earlier in was.by_id {
+    now.by_id.get(id) == earlier
+      or (earlier.verdict is none and earlier.registration.handset == handset)
+  }
 }
 
 pub fn Registry.new() -> Registry {
@@ -227,6 +223,7 @@ pub fn Registry.register(edit self, registration: Registration, answer: Answer?)
   }
 
   claim if result is :rebooted(challenge) { challenge.verdict is none }
+  claim spares_others(registration.handset, old @challenges, @challenges)
 
   match @bindings.standing(registration) {
     :retired => :retired
@@ -259,6 +256,10 @@ pub fn Registry.answer(edit self, id: Int, answer: Answer, now: Moment) -> Chall
         }
     }
     else => identical(self, old self)
+  }
+
+  claim if result is some(answered) {
+    spares_others(answered.registration.handset, old @challenges, @challenges)
   }
 
   ticket = @challenges.resume(id) else return @challenges.by_id.get(id)
