@@ -1,7 +1,7 @@
 // Joins the three layers: it reads a command, runs the rules on the stored registry, saves what
 // changed, and only then replies.
 import cli
-import command { Command, Invalid, Options }
+import command { Command, Invalid, Options, Replay }
 import io
 import rules { Registry }
 import storage
@@ -82,15 +82,24 @@ fn run(store: Store, request: Command) -> Reply {
     :replay(file, options) => {
       registrations = batch.read(file.path())  // A slow pipe mustn't hold up other runs.
       change(store, :create_if_missing, (edit registry) => {
-        spec saved = registry
-        replies.replayed(registrations.map(each => {
-          invariant registry.keeps_rules_since(saved)
-
-          (each, register(edit registry, each, options.answer, options.reboot))
-        }))
+        replies.replayed(register_all(edit registry, registrations, options))
       })
     }
   }
+}
+
+fn register_all(
+  edit registry: Registry,
+  registrations: [Registration],
+  options: Replay,
+) -> List<(Registration, Outcome)> {
+  claim registry.keeps_rules_since(old registry)
+
+  registrations.map(each => {
+    invariant registry.keeps_rules_since(old registry)
+
+    (each, register(edit registry, each, options.answer, options.reboot))
+  })
 }
 
 // `answer` is only for an unfamiliar device, so that an old batch can't roll handsets back unasked.
