@@ -1,7 +1,8 @@
 # bindings
 
 Stores the addresses where each person's desk phones can be reached, and says which ones a call
-should ring. A registration from an unfamiliar device is challenged, and a stale one is refused.
+should ring. A registration from an unfamiliar or a rebooted device is challenged, and a stale one
+is refused.
 
 Build it with `stet release -o out/bindings`, and put out/ on your PATH. Then:
 
@@ -14,14 +15,47 @@ Build it with `stet release -o out/bindings`, and put out/ on your PATH. Then:
     bindings export > batch.csv
     bindings --store copy replay batch.csv --answer confirm
 
+## After a power cut
+A handset picks a new call ID each time it boots, and counts from 1 again. Here, in a new store,
+Ann's desk phone has reached 120 under the ID a1. It comes back as b2, and retries while it waits.
+
+    bindings register ann desk sip:ann@10.0.0.7 --call-id a1 --sequence 120 --answer confirm
+    # The power fails, and comes back.
+    bindings register ann desk sip:ann@10.0.0.8 --call-id b2 --sequence 1    # challenge 2: open (reboot)
+    bindings register ann desk sip:ann@10.0.0.8 --call-id b2 --sequence 2    # challenge 3: open (reboot)
+    bindings lookup ann           # 10.0.0.7 still rings
+    bindings challenges --open    # 2 and 3
+    bindings confirm 3            # challenge 3: confirmed
+    bindings challenges --open    # nothing, since 2 has ended as rejected (stale)
+    bindings lookup ann           # 10.0.0.8
+    bindings register ann desk sip:ann@10.0.0.8 --call-id b2 --sequence 3    # accepted
+    bindings register ann desk sip:ann@10.0.0.7 --call-id a1 --sequence 121  # stale: that call ID is retired
+
+| A familiar device registers under | What happens |
+|-|-|
+| Its current ID | It's accepted if its number is higher, and otherwise it's stale |
+| An ID that it has never had | It's challenged as a reboot, whatever its number. Confirming that replaces the binding, and retires the old ID for good |
+| A retired ID | It's refused, whatever its number or options |
+
+Giving no ID counts as one more ID, which everything stored before there were IDs has. Confirming
+any challenge ends that device's other open ones as `rejected (stale)`. Only those with the same ID
+and a higher number stay, as plain `open`.
+
+To answer reboots at once, give `register` or `replay` `--reboot confirm` or `--reboot reject`.
+That acts as `confirm N` or `reject N` would, so a reboot that has already expired is timed out.
+`--answer` never answers a reboot, so an old batch can't roll handsets back unasked.
+
+**The store can't tell which of two new IDs came first.** If you confirm the older one last, that
+retires the ID that the handset is using, and locks it out until it reboots again.
+
 ## Commands
 The store is the folder ./data, unless `--store` names another. The first `register` or `replay`
 creates it. Any number of commands may run at once.
 
 | Command | What it does |
 |-|-|
-| `register PERSON DEVICE ADDRESS --sequence N` | Replaces the device's binding if N is higher than the stored number. `--weight` is a whole number, 0 by default, and a higher one is preferred. `--ttl` is `1h` by default |
-| `confirm N`, `reject N` | Ends challenge N. To answer at once, give `register` or `replay` `--answer confirm` or `--answer reject` |
+| `register PERSON DEVICE ADDRESS --sequence N` | Replaces the device's binding if N is higher than the stored number, under the same `--call-id ID`. `--weight` is a whole number, 0 by default, and a higher one is preferred. `--ttl` is `1h` by default |
+| `confirm N`, `reject N` | Ends challenge N. To answer an unfamiliar device at once, give `register` or `replay` `--answer confirm` or `--answer reject` |
 | `lookup PERSON` | Prints the unexpired bindings, highest weight first, and of equal weights the most recent |
 | `list` | Prints every binding, marked `live` or `expired` |
 | `challenges` | Prints every challenge, with its number first and its state last. With `--open`, only the open ones |
@@ -36,11 +70,15 @@ tabs between them. A batch is CSV:
     person,device,address,sequence,weight,expires
     ann,desk,sip:ann@10.0.0.8,2,0,2030-01-01T13:00:00Z
 
-An export leaves out challenges, and devices whose bindings were removed. For a full backup, copy
-the folder while no command is running. The log is bindings.0 and bindings.1, and bindings.count
-says how many writes it should have. If either of the log's files is missing, or the log has lost
-writes, the store is refused. Restore a backup, or remove bindings.count to go on with the writes
-that a shortened log still has.
+It may also have a `call_id` column, where an empty cell means no ID. An export has that column,
+after `address`, if any of its bindings has an ID.
+
+An export has only bindings. So a store that's built from one lacks the challenges, the retired call
+IDs, and the numbers of devices whose bindings were removed. For a full backup, copy the folder
+while no command is running. The log is bindings.0 and bindings.1, and bindings.count says how many
+writes it should have. If either of the log's files is missing, or the log has lost writes, the
+store is refused. Restore a backup, or remove bindings.count to go on with the writes that a
+shortened log still has. A build from before call IDs refuses a store that this one has written to.
 
 | Exit code | Meaning |
 |-|-|
@@ -51,36 +89,44 @@ that a shortened log still has.
 | 4 | The store is missing, damaged or can't be written, and nothing changed |
 | 5 | The output was lost, or the disk failed and the change may or may not have been saved |
 
-Each command reads the whole store. That takes about 5 ms for 1,000 devices, and 0.2 s and 100 MB
+Each command reads the whole store. That takes about 5 ms for 1,000 devices, and 0.2 s and 120 MB
 for 100,000.
 
 ## What's proved
 **The rules,** in src/rules, for any state and any input:
-- A familiar device's registration takes effect if its sequence number is higher. Otherwise it's
-  refused and changes nothing.
+- A registration under its device's current call ID takes effect if its sequence number is higher.
+  Otherwise it's refused and changes nothing, and so is any under a retired ID.
+- One under an ID that its familiar device has never had is challenged as a reboot, and changes no
+  binding until it's confirmed. `--answer` leaves it open. Confirming it before it expires replaces
+  the binding and retires the old ID. Nothing else retires one.
 - An unfamiliar device is challenged, and only gets a binding from a registration that's confirmed.
   A later confirmation takes effect unless the registration has expired or become stale. One that's
   given with the registration always does.
 - A registration that takes effect is the most recent. Registering or answering changes no other
-  device's binding, and no other challenge.
+  device's binding or challenges, and no challenge that has ended.
+- A confirmation ends its device's other open challenges as stale, except those with the same ID
+  and a higher number. No other registration or answer changes another challenge.
 - An answer ends an open challenge, and timing out ends just those whose registrations have expired.
 - A lookup has each of the person's unexpired bindings once, and no others, by weight and then by
   how recently they took effect.
-- Expiring removes exactly the selected bindings, returns them, and keeps their sequence numbers.
-  Clearing out expired bindings never removes a live one. No other rule removes a binding, except
-  by replacing it with a newer one.
+- Expiring removes exactly the selected bindings, returns them, and keeps their sequence numbers
+  and their current and retired call IDs. Clearing out expired bindings never removes a live one. No
+  other rule removes a binding, except by replacing it with a higher number or a confirmed reboot.
 - After any series of writes and checkpoints, replaying the log's records gives the state that the
   last write left.
 
 **The commands,** in src/main.stet:
-- No command saves a change that forgets or lowers a device's number, or gives it another address
-  without a higher one. None saves one that loses a challenge, changes a verdict, or makes a device
-  familiar without a confirmed challenge. A command that's added later has to prove the same.
+- No command saves a change that forgets a device or, under the same call ID, lowers its number or
+  gives it another address without a higher one. None saves one that loses a challenge or changes a
+  verdict. None makes a device familiar, or changes its ID, without confirming a challenge for that
+  device and ID. An ID that's left behind is retired for good, and no later command saves a new
+  binding under it. A command that's added later has to prove the same.
 - The record that's handed to the log, and a checkpoint's snapshot, each replay to exactly the state
   being saved. A command that may write only prints its answer after saving has succeeded.
-- A challenge is only given the answer that's on the command line. Only `expire` calls the rule that
-  removes bindings, with the selection that it was given. `lookup` replies with the rule's result,
-  for that person and the clock's time.
+- A challenge is only given the answer that's on the command line, and `--reboot` only answers a
+  reboot that was just raised. Only `expire` calls the rule that removes bindings, with the
+  selection that it was given. `lookup` replies with the rule's result, for that person and the
+  clock's time.
 
 The proofs stop at the log's functions, at the parsed command line, and where a result is turned
 into text. They don't say that a command finishes, or can't run out of memory.
@@ -99,10 +145,11 @@ only `restart_restores` and `Registry.after` exist just for claims.
   lost an acknowledged write.
 - The rest of each command: that it passes on the right registration and time, saves the state
   that the rule left, and prints the right text and exit code. The whole program is compared with a
-  plain model, including batches and a clock that's set back.
-- Reading and writing batches.
+  plain model, including batches, reboots and a clock that's set back. That also covers that
+  `--reboot` does answer, and what `challenges` shows as `open (reboot)` or leaves out for `--open`.
+- Reading and writing batches, and opening a store from before call IDs.
 
 ## What's checked as it runs
-Names, sequence numbers and times are checked as they come in, and the log as it's read. If a bad
+Names, call IDs, sequence numbers and times are checked as they come in, and the log as it's read. If a bad
 copy both cuts the log short and leaves out bindings.count, the store opens without the lost writes,
 and gives no warning.

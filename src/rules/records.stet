@@ -19,6 +19,8 @@ pub fn Registry.record_since(self, earlier: Registry) -> List<u8> {
   }
 
   record = bytes.encode(changes)
+
+  // The prover only finds the round trip one part at a time.
   prove bytes.try_decode<Changes>(record) == changes
   prove earlier.after(record) is some(next) and next.challenges == @challenges
   prove earlier.after(record) is some(next) and next.bindings.devices == @bindings.devices
