@@ -150,6 +150,6 @@ only `restart_restores` and `Registry.after` exist just for claims.
 - Reading and writing batches, and opening a store from before call IDs.
 
 ## What's checked as it runs
-Names, call IDs, sequence numbers and times are checked as they come in, and the log as it's read. If a bad
-copy both cuts the log short and leaves out bindings.count, the store opens without the lost writes,
-and gives no warning.
+Names, call IDs, sequence numbers and times are checked as they come in, and the log as it's read.
+If a bad copy both cuts the log short and leaves out bindings.count, the store opens without the
+lost writes, and gives no warning.
