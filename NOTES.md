@@ -1,7 +1,10 @@
 # Notes
 
 ## Open questions
-None.
+- Should `forget` also free a device's retired call IDs? Its ticket says that whatever a forgotten
+  device sends is challenged, but rule 6 says that a retired ID never takes effect again. Rule 6 is
+  kept, so such a registration is still refused, with no challenge. The cost is that if "no ID" was
+  retired, a replacement handset that sends none needs another device name.
 
 ## Rules that must always hold
 1. A binding only gives way to a higher number under the same call ID, or to a confirmed reboot. A
@@ -14,12 +17,19 @@ None.
 6. Once a handset's call ID is retired, nothing sent under it ever takes effect again.
 7. Confirming one device's challenge never changes another device's challenges, or one that has
    ended.
+8. A forgotten handset gets no calls until a challenge raised after it was forgotten is confirmed.
+9. Forgetting one device never changes another, even one of the same name that belongs to someone
+   else.
 
 ## Other rules
 - An administrator answers challenges. One that nobody answers is rejected once its registration's
   expiry time has come.
 - A device is familiar to one person once a challenge for that person and device has been
-  confirmed, and stays so, even after `expire`. Registering it for someone else is challenged.
+  confirmed, and stays so until `forget`, even after `expire`. Registering it for someone else is
+  challenged.
+- A forgotten device's sequence number and current call ID count for nothing. That ID isn't retired,
+  either by `forget` or by the confirmation that makes the device familiar again.
+- `forget` leaves the open challenges of a device that isn't familiar as they are.
 - Each registration from an unfamiliar device gets its own challenge. Its sequence number counts
   for nothing until it's confirmed, so a stranger can't lock the real device out.
 - Each person's device has its own call IDs. Giving none, or an empty cell, counts as one more ID,
@@ -36,7 +46,7 @@ None.
 - An export has a `call_id` column only if one of its rows has an ID.
 - Answering a challenge that has ended changes nothing, and succeeds if it ended that way.
 - A challenge's timing out is saved by the next `challenges`, with or without `--open`, plain
-  `expire`, or answer to it. Ended challenges are kept for good.
+  `expire`, answer to it, or forgetting of its device. Ended challenges are kept for good.
 - "Most recent" is the order of taking effect, so a challenged registration counts from its
   confirmation, and a batch's row from its replay.
 - A binding is expired from the moment of its expiry time. `--ttl` counts from the start of the
@@ -45,8 +55,8 @@ None.
   That's how a handset signs off. `--answer confirm` accepts one from an unfamiliar device too.
 - Names, addresses and call IDs are compared exactly, so Ann isn't ann. They can't be empty, have a
   control character, or begin or end with a space of any kind. A name or an address that's already
-  saved with a no-break or other Unicode space at its edge can be looked up, exported and expired,
-  but not registered again.
+  saved with a no-break or other Unicode space at its edge can be looked up, exported, expired and
+  forgotten, but not registered again.
 - A sequence number is 0 or more.
 - A store whose log has lost a write or one of its two files is refused by every command and left as
   it is, even if that file was the spare one. Empty log files with no bindings.count are no store,
