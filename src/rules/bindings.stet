@@ -1,10 +1,17 @@
-// The familiar devices, and the binding that each has now.
+// The devices that are or were familiar, and the binding that each has now.
 import bytes { Bytes }
 import values { Binding, Contact, Count, Handset, Name, Registration, Selection, Sequence }
 
 // A device keeps its call ID and sequence number when it loses its contact, so that a late copy of
 // an old registration can't bring an old address back.
-pub data Device { call_id: Name?, sequence: Sequence, contact: Contact?, revision: Int }
+pub data Device {
+  call_id: Name?,
+  sequence: Sequence,
+  contact: Contact?,
+  revision: Int,
+  // It's unfamiliar again. Its entry stays, since a record in the log can only add or replace one.
+  is_forgotten: Bool = false,
+}
 
 // One handset's call ID.
 pub data Call { handset: Handset, id: Name? }
@@ -19,6 +26,7 @@ pub type Bindings {
   pub readonly retired: Set<Call> = Set(),
 }
   claim every _, device in @devices { device.revision <= @last_revision }
+  claim every _, device in @devices { not device.is_forgotten or device.contact is none }
 
 pub Bindings is Bytes
 
@@ -30,7 +38,12 @@ pub fn Bindings.standing(self, registration: Registration) -> Standing {
   }
 
   device = @devices.get(registration.handset) else return :unfamiliar
+  if device.is_forgotten { return :unfamiliar }
   if device.call_id == registration.call_id { :current(device.sequence) } else { :reboot }
+}
+
+pub spec fn Bindings.familiar(self, handset: Handset) -> Device? {
+  if @devices.get(handset) is some(device) and not device.is_forgotten { device } else { none }
 }
 
 pub spec fn Bindings.has_retired(self, handset: Handset, id: Name?) -> Bool {
@@ -40,7 +53,7 @@ pub spec fn Bindings.has_retired(self, handset: Handset, id: Name?) -> Bool {
 // This mustn't call `standing`, since it's what checks it.
 pub spec fn Bindings.is_stale(self, registration: Registration) -> Bool {
   @has_retired(registration.handset, registration.call_id)
-    or (@devices.get(registration.handset) is some(stored)
+    or (@familiar(registration.handset) is some(stored)
       and stored.call_id == registration.call_id
       and stored.sequence >= registration.sequence)
 }
@@ -53,7 +66,7 @@ pub spec fn retired_only(registration: Registration, was: Bindings, now: Binding
       == (was.retired.has(call)
         or (call.handset == registration.handset
           and call.id != registration.call_id
-          and was.devices.get(call.handset) is some(stored)
+          and was.familiar(call.handset) is some(stored)
           and call.id == stored.call_id))
   }
 }
@@ -63,7 +76,7 @@ pub fn Bindings.bind(edit self, registration: Registration) -> Bool {
   claim result == not (old self).is_stale(registration)
   claim result or identical(self, old self)
   claim if result {
-    @devices.get(registration.handset) is some(device)
+    @familiar(registration.handset) is some(device)
       and device.call_id == registration.call_id
       and device.sequence == registration.sequence
       and device.contact == registration.contact
@@ -197,6 +210,16 @@ fn is_selected(selection: Selection, handset: Handset, contact: Contact?) -> Boo
     :of_person(person) => handset.person == person
     :of_handset(chosen) => handset == chosen
   }
+}
+
+// Makes a device unfamiliar, and returns the bindings that it had, or none if it wasn't familiar.
+// Its retired call IDs stay retired.
+pub fn Bindings.forget(edit self, handset: Handset) -> List<Binding>? {
+  if not (@devices.get(handset) is some(device) and not device.is_forgotten) { return none }
+
+  removed = @remove(:of_handset(handset))
+  @devices[handset].is_forgotten = true
+  removed
 }
 
 // Returns the devices that are new or have changed, and the call IDs that have been retired.

@@ -128,6 +128,20 @@ pub fn Challenges.time_out(edit self, now: Moment) -> List<Challenge> {
   ended
 }
 
+// Rejects a device's open challenges, and returns them. Those that have expired time out.
+pub fn Challenges.reject_all(edit self, handset: Handset, now: Moment) -> List<Challenge> {
+  var ended = List<Challenge>()
+  for _, edit challenge in @by_id {
+    if challenge.verdict is none and challenge.registration.handset == handset {
+      is_live = challenge.registration.contact.is_live(now)
+      challenge.verdict = :rejected(if is_live { :by_administrator } else { :timed_out })
+      ended.push(challenge)
+    }
+  }
+
+  ended
+}
+
 fn Challenges.record(edit self, take ticket: Ticket, verdict: Verdict?) -> Challenge {
   proved require ticket.id <= @last_id
 

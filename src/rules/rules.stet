@@ -4,7 +4,9 @@ pub module
 part records
 
 import bytes { Bytes }
-import values { Answer, Binding, Challenge, Handset, Outcome, Registration, Selection, Verdict }
+import values {
+  Answer, Binding, Challenge, Forgotten, Handset, Outcome, Registration, Selection, Verdict,
+}
 import ./bindings {
   Bindings, Device, has_no_handset_twice, is_in_ringing_order, removed_only, retired_only,
 }
@@ -12,27 +14,30 @@ import ./challenges { ChallengeChanges, Challenges, Ticket, after_confirming }
 
 // The whole state of the store.
 pub type Registry { bindings: Bindings, challenges: Challenges }
-  claim every method except [replay] { never_goes_back(old @bindings, @bindings) }
+  claim every method except [replay, forget] { never_goes_back(old @bindings, @bindings) }
   claim every method except [replay] { shuts_out_retired(old @bindings, @bindings) }
-  claim every method except [replay, expire] { drops_no_binding(old @bindings, @bindings) }
+  claim every method except [replay, expire, forget] { drops_no_binding(old @bindings, @bindings) }
   claim every method except [replay] { @follows(old self) }
   claim every method except [replay] { keeps_challenges(old @challenges, @challenges) }
   claim every method except [replay] { admits_only_confirmed(old self, self) }
 
 pub Registry is Equal
 
-// What holds across any series of those methods, and so of all that one command does.
+// What holds across any series of those methods but `forget`, and so of all that another command
+// does.
 pub spec fn Registry.keeps_rules_since(self, earlier: Registry) -> Bool {
   @follows(earlier)
     and never_goes_back(earlier.bindings, @bindings)
     and shuts_out_retired(earlier.bindings, @bindings)
     and keeps_challenges(earlier.challenges, @challenges)
     and every handset, device in @bindings.devices {
-      had_call_id(earlier.bindings, handset, device) or any id, challenge in @challenges.by_id {
-        is_newly_confirmed(id, challenge, earlier.challenges)
-          and challenge.registration.handset == handset
-          and challenge.registration.call_id == device.call_id
-      }
+      device.is_forgotten
+        or had_call_id(earlier.bindings, handset, device)
+        or any id, challenge in @challenges.by_id {
+          is_newly_confirmed(id, challenge, earlier.challenges)
+            and challenge.registration.handset == handset
+            and challenge.registration.call_id == device.call_id
+        }
     }
 }
 
@@ -40,14 +45,15 @@ pub spec fn Registry.keeps_rules_since(self, earlier: Registry) -> Bool {
 // call ID changes, and then the old one is retired.
 spec fn never_goes_back(was: Bindings, now: Bindings) -> Bool {
   every handset, earlier in was.devices {
-    now.devices.get(handset) is some(device)
-      and if device.call_id == earlier.call_id {
-        device.sequence > earlier.sequence
-          or device == earlier
-          or (device.sequence == earlier.sequence and device.contact is none)
-      } else {
-        now.has_retired(handset, earlier.call_id) and not was.has_retired(handset, device.call_id)
-      }
+    earlier.is_forgotten
+      or (now.familiar(handset) is some(device)
+        and if device.call_id == earlier.call_id {
+          device.sequence > earlier.sequence
+            or device == earlier
+            or (device.sequence == earlier.sequence and device.contact is none)
+        } else {
+          now.has_retired(handset, earlier.call_id) and not was.has_retired(handset, device.call_id)
+        })
   }
 }
 
@@ -64,10 +70,11 @@ spec fn shuts_out_retired(was: Bindings, now: Bindings) -> Bool {
 // replaces it.
 spec fn drops_no_binding(was: Bindings, now: Bindings) -> Bool {
   every handset, earlier in was.devices {
-    now.devices.get(handset) is some(device)
-      and (device == earlier
-        or ((device.sequence > earlier.sequence or device.call_id != earlier.call_id)
-          and device.contact is not none))
+    earlier.is_forgotten
+      or (now.devices.get(handset) is some(device)
+        and (device == earlier
+          or ((device.sequence > earlier.sequence or device.call_id != earlier.call_id)
+            and device.contact is not none)))
   }
 }
 
@@ -84,18 +91,20 @@ spec fn keeps_challenges(was: Challenges, now: Challenges) -> Bool {
 // confirmed.
 spec fn admits_only_confirmed(was: Registry, now: Registry) -> Bool {
   every handset, device in now.bindings.devices {
-    had_call_id(was.bindings, handset, device) or any id, challenge in now.challenges.by_id {
-      is_newly_confirmed(id, challenge, was.challenges)
-        and challenge.registration.handset == handset
-        and challenge.registration.call_id == device.call_id
-        and challenge.registration.sequence == device.sequence
-        and challenge.registration.contact == device.contact
-    }
+    device.is_forgotten
+      or had_call_id(was.bindings, handset, device)
+      or any id, challenge in now.challenges.by_id {
+        is_newly_confirmed(id, challenge, was.challenges)
+          and challenge.registration.handset == handset
+          and challenge.registration.call_id == device.call_id
+          and challenge.registration.sequence == device.sequence
+          and challenge.registration.contact == device.contact
+      }
   }
 }
 
 spec fn had_call_id(was: Bindings, handset: Handset, device: Device) -> Bool {
-  was.devices.get(handset) is some(earlier) and earlier.call_id == device.call_id
+  was.familiar(handset) is some(earlier) and earlier.call_id == device.call_id
 }
 
 spec fn is_newly_confirmed(id: Int, challenge: Challenge, was: Challenges) -> Bool {
@@ -107,7 +116,7 @@ spec fn is_newly_confirmed(id: Int, challenge: Challenge, was: Challenges) -> Bo
 // changed.
 spec fn took_effect(registration: Registration, was: Bindings, now: Bindings) -> Bool {
   retired_only(registration, was, now)
-    and now.devices.get(registration.handset) is some(device)
+    and now.familiar(registration.handset) is some(device)
     and device.call_id == registration.call_id
     and device.sequence == registration.sequence
     and device.contact == registration.contact
@@ -181,7 +190,7 @@ pub fn Registry.all_challenges(self) -> List<Challenge> {
 // Whether the device is familiar, and has never had this call ID.
 pub fn Registry.is_reboot(self, registration: Registration) -> Bool {
   claim result
-    == (@bindings.devices.get(registration.handset) is some(stored)
+    == (@bindings.familiar(registration.handset) is some(stored)
       and stored.call_id != registration.call_id
       and not @bindings.has_retired(registration.handset, registration.call_id))
 
@@ -193,7 +202,7 @@ pub fn Registry.register(edit self, registration: Registration, answer: Answer?)
   claim if (old @bindings).has_retired(registration.handset, registration.call_id) {
     result == :retired and identical(self, old self)
   } else {
-    match (old @bindings).devices.get(registration.handset) {
+    match (old @bindings).familiar(registration.handset) {
       some(stored) if registration.call_id != stored.call_id => result is :rebooted(_)
       some(stored) if registration.sequence > stored.sequence => result == :accepted
         and took_effect(registration, old @bindings, @bindings)
@@ -312,6 +321,13 @@ pub fn Registry.expire(edit self, selection: Selection) -> List<Binding> {
   }
 
   @bindings.remove(selection)
+}
+
+// Removes a device's binding, rejects its open challenges and makes it unfamiliar. Returns none if
+// it wasn't familiar.
+pub fn Registry.forget(edit self, handset: Handset, now: Moment) -> Forgotten? {
+  removed = try @bindings.forget(handset)
+  Forgotten { removed, ended: @challenges.reject_all(handset, now) }
 }
 
 // Rejects the open challenges whose registrations have expired, and returns them.

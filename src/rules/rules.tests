@@ -193,6 +193,84 @@ test "a device keeps its own call IDs through later reboots and expiring" {
   expect registry.register(ann("soft", 1), none) is :rebooted(_)
 }
 
+fn Registry.forget_desk(edit self, now: Int = 0) -> Forgotten {
+  @forget(ann("desk", 0).handset, at(now)) else panic("it isn't familiar")
+}
+
+test "forgetting removes one device's binding, and rejects its open challenges" {
+  var for_bob = ann("desk", 3)
+  for_bob.handset.person = "bob"
+  var registry = confirmed([ann("desk", 5, expires: each(10, 100)), ann("soft", 1), for_bob])
+  for_bob.call_id = "b"
+  for reboot in [
+    ann("desk", 1, expires: 11, call_id: "b"),
+    ann("desk", 2, expires: 10, call_id: "b"),
+    ann("soft", 1, expires: 10, call_id: "b"),
+    for_bob,
+  ] {
+    expect registry.register(reboot, none) is :rebooted(_)
+  }
+
+  forgotten = registry.forget_desk(now: 10)
+  expect addresses(forgotten.removed) == "desk5"
+  expect forgotten.ended.map(challenge => challenge.id) == [4, 5]
+  expect addresses(registry.all_bindings()) == "soft1 desk3"
+  expect registry.verdicts() == [
+    :confirmed,
+    :confirmed,
+    :confirmed,
+    :rejected(:by_administrator),
+    :rejected(:timed_out),
+    none,
+    none,
+  ]
+}
+
+test "a forgotten device is challenged as a stranger, whatever its number and call ID were" {
+  var registry = confirmed([ann("desk", 5, call_id: "a")])
+  expect addresses(registry.forget_desk().removed) == "desk5"
+
+  again = ann("desk", each(1, 5, 6), call_id: each(none, "a", "b"))
+  expect registry.register(again, none) is :challenged(_)
+  expect not registry.is_reboot(again) and registry.ringing() == ""
+
+  expect registry.verdict_after(2, :confirm) == :confirmed
+  expect registry.ringing() == again.contact.address
+  expect registry.register(Registration { ..again, sequence: 7 }, none) == :accepted
+  expect addresses(registry.forget_desk().removed) == again.contact.address
+}
+
+test "a device whose binding has been removed can still be forgotten" {
+  var registry = confirmed([ann("desk", 5)])
+  _ = registry.expire(:of_person("ann"))
+  expect registry.forget_desk().removed.is_empty()
+  expect registry.register(ann("desk", 6), none) is :challenged(_)
+}
+
+test "forgetting an unfamiliar device changes nothing, not even its challenges" {
+  var registry = confirmed([ann("desk", 1)])
+  _ = registry.forget_desk()
+  stranger = ann(each("desk", "soft"), 2)
+  _ = registry.register(stranger, none)
+
+  earlier = copy registry
+  expect registry.forget(stranger.handset, at(0)) is none
+  expect registry == earlier
+}
+
+test "forgetting neither frees a retired call ID nor retires the current one" {
+  var registry = confirmed([ann("desk", 5, call_id: "a")])
+  _ = registry.register(ann("desk", 1, call_id: "b"), none)
+  expect registry.verdict_after(2, :confirm) == :confirmed
+  _ = registry.forget_desk()
+  expect registry.register(ann("desk", 6, call_id: "a"), each(none, :confirm)) == :retired
+
+  _ = registry.register(ann("desk", 1, call_id: "c"), :confirm)
+  expect registry.register(ann("desk", 6, call_id: "a"), none) == :retired
+  expect registry.register(ann("desk", 2, call_id: "b"), none) is :rebooted(_)
+  expect registry.ringing() == "desk1"
+}
+
 test "a record holds only what changed, and replaying it gives the later state" {
   earlier = confirmed([ann("desk", 1), ann("unchanged", 1)])
   var later = copy earlier

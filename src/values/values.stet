@@ -67,6 +67,9 @@ pub type Outcome =
 // Which bindings to remove.
 pub type Selection = expired_by(Moment) | of_person(Name) | of_handset(Handset)
 
+// What forgetting a device did: the binding that it removed, if any, and the challenges it ended.
+pub data Forgotten { removed: List<Binding>, ended: List<Challenge> }
+
 pub fn Contact.is_live(self, now: Moment) -> Bool { now < @expires }
 
 test "a name fits in one cell of a line" {
