@@ -71,6 +71,9 @@ fn run(store: Store, request: Command) -> Reply {
     :expire(some(person), device) => change(store, :existing, (edit registry) => {
       replies.expired(registry.expire(selection(person, device)))
     })
+    :forget(person, device) => change(store, :existing, (edit registry) => {
+      replies.forgotten(registry.forget(Handset { person, device }, Clock.now()))
+    })
     :challenges(options) => change(store, :existing, (edit registry) => {
       // These verdicts are saved before they're shown, so setting the clock back can't undo them.
       _ = registry.time_out_challenges(Clock.now())

@@ -165,6 +165,59 @@ test "expire removes a person's or a device's live binding for good" with scenar
   })
 }
 
+test "forget removes a binding, live or expired, and only works once" with scenarios {
+  with_office(() => {
+    set_clock(noon + each(0h, 1h))
+    expect run_command("forget ann desk") == prints("{desk}\tremoved\nforgotten\n")
+    expect run_command("list") == prints("")
+    expect run_command("forget ann desk") == prints("not familiar\n", 1)
+
+    expect run_command("register ann desk sip:a --sequence 6") == prints("challenge 2: open\n", 3)
+    expect run_command("lookup ann") == prints("")
+  })
+}
+
+test "forget needs both names, and changes nothing if they aren't familiar" with scenarios {
+  with_office(() => {
+    _ = run_command("register ann soft sip:s --sequence 1")
+    earlier = read_file_bytes("data/bindings.0")
+    for names in ["ann soft", "ann dsek", "Ann desk", "bob desk", "desk ann"] {
+      expect run_command("forget {names}") == prints("not familiar\n", 1)
+    }
+
+    for names in ["", "ann", "ann ''", "ann desk soft"] {
+      expect run_command("forget {names}").exit_code == 2
+    }
+
+    expect read_file_bytes("data/bindings.0") == earlier
+  })
+}
+
+test "forget rejects challenges in the order of their numbers, with no binding to remove"
+    with scenarios {
+  with_office(() => {
+    _ = run_command("expire ann desk")
+    var expected = ""
+    for id in 2..=12 {
+      _ = run_command("register ann desk sip:b --call-id b2 --sequence {20 - id}")
+      expected += "challenge {id}: rejected\n"
+    }
+
+    expect run_command("forget ann desk") == prints("{expected}forgotten\n")
+  })
+}
+
+test "a forgotten handset's retired call ID is still refused" with scenarios {
+  with_office(() => {
+    _ = run_command("register ann desk sip:b --call-id b2 --sequence 1 --reboot confirm")
+    expect run_command("forget ann desk").exit_code == 0
+    expect run_command("register ann desk sip:a --sequence 6 {each("", "--answer confirm")}")
+      == prints("stale: that call ID is retired\n", 1)
+    expect run_command("challenges --open") == prints("")
+    expect run_command("lookup ann") == prints("")
+  })
+}
+
 const header = "person,device,address,sequence,weight,expires\n"
 
 // A newer row, a stale one and an unfamiliar device.
@@ -235,6 +288,7 @@ test "a mistyped folder isn't taken for an empty store" with scenarios {
       "export",
       "expire",
       "expire ann",
+      "forget ann desk",
       "challenges",
       "challenges --open",
       "confirm 1",
@@ -259,6 +313,7 @@ test "a store that has lost one of its files is refused, and left as it is" with
       "challenges",
       "expire",
       "expire ann",
+      "forget ann desk",
       "confirm 1",
       "reject 1",
       "register ann desk sip:old --sequence 1 --answer confirm",
@@ -344,6 +399,7 @@ test "a saved name with such a space can still be exported and removed" with sce
 
     expect run_command("export").stdout.contains("{person},desk,sip:b,1,")
     expect run_command("expire '{person}'").stdout.starts_with("{person}\tdesk\tsip:b\t")
+    expect run_command("forget '{person}' desk") == prints("forgotten\n")
     expect run_command("list") == prints("{desk}\tlive\n")
   })
 }

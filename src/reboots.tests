@@ -1,4 +1,4 @@
-// Takes an office through a power cut, with all that each command prints.
+// Takes an office through a power cut and a lost handset, with all that each command prints.
 import server/scenarios { run_command }
 import ./main
 
@@ -92,6 +92,76 @@ test "handsets reboot, retry and send late copies" with scenarios {
         + "cy,desk,sip:cy@10.0.0.3,,1,0,{far}\n"
         + "ann,soft,sip:ann@10.0.0.10,s1,2,0,{far}\n"
         + "ann,desk,sip:ann@10.0.0.8,b2,4,0,{far}\n",
+    )
+  })
+}
+
+test "a lost handset is forgotten, and turns up again" with scenarios {
+  scenarios.run(main.main, autostart: false, () => {
+    expect_run(
+      "replay - --answer confirm",
+      input: "person,device,address,call_id,sequence,weight,expires\n"
+        + "ann,desk,sip:ann@10.0.0.7,a1,120,0,{far}\n"
+        + "ann,soft,sip:ann@10.0.0.9,,4,0,{far}\n"
+        + "bo,desk,sip:bo@10.0.0.2,a1,7,0,{far}\n"
+        + "ann,desk,sip:ann@10.0.0.8,b2,1,0,{far}\n"
+        + "ann,desk,sip:ann@10.0.0.6,c3,1,0,2020-01-01T00:00:00.000Z\n"
+        + "ann,soft,sip:ann@10.0.0.10,s1,1,0,{far}\n",
+      prints: "ann\tdesk\tsip:ann@10.0.0.7\t120\t0\t{far}\tchallenge 1: confirmed\n"
+        + "ann\tsoft\tsip:ann@10.0.0.9\t4\t0\t{far}\tchallenge 2: confirmed\n"
+        + "bo\tdesk\tsip:bo@10.0.0.2\t7\t0\t{far}\tchallenge 3: confirmed\n"
+        + "ann\tdesk\tsip:ann@10.0.0.8\t1\t0\t{far}\tchallenge 4: open (reboot)\n"
+        + "ann\tdesk\tsip:ann@10.0.0.6\t1\t0\t2020-01-01T00:00:00.000Z\tchallenge 5: open (reboot)\n"
+        + "ann\tsoft\tsip:ann@10.0.0.10\t1\t0\t{far}\tchallenge 6: open (reboot)\n",
+      exit_code: 3,
+    )
+
+    expect_run(
+      "forget ann desk",
+      prints: "ann\tdesk\tsip:ann@10.0.0.7\t120\t0\t{far}\tremoved\n"
+        + "challenge 4: rejected\n"
+        + "challenge 5: rejected (timed out)\n"
+        + "forgotten\n",
+    )
+
+    expect_run("confirm 4", prints: "challenge 4: rejected\n", exit_code: 1)
+
+    expect_run(
+      "replay - --reboot confirm",
+      input: "person,device,address,call_id,sequence,weight,expires\n"
+        + "ann,desk,sip:ann@10.0.0.66,a1,121,0,{far}\n"
+        + "ann,desk,sip:ann@10.0.0.66,d4,1,0,{far}\n"
+        + "bo,desk,sip:bo@10.0.0.2,a1,8,0,{far}\n",
+      prints: "ann\tdesk\tsip:ann@10.0.0.66\t121\t0\t{far}\tchallenge 7: open\n"
+        + "ann\tdesk\tsip:ann@10.0.0.66\t1\t0\t{far}\tchallenge 8: open\n"
+        + "bo\tdesk\tsip:bo@10.0.0.2\t8\t0\t{far}\taccepted\n",
+      exit_code: 3,
+    )
+
+    expect_run("forget ann desk", prints: "not familiar\n", exit_code: 1)
+
+    expect_run("lookup ann", prints: "ann\tsoft\tsip:ann@10.0.0.9\t4\t0\t{far}\n")
+
+    expect_run(
+      "replay - --answer confirm",
+      input: "person,device,address,call_id,sequence,weight,expires\n"
+        + "ann,desk,sip:ann@10.0.0.7,a1,122,0,{far}\n"
+        + "ann,desk,sip:ann@10.0.0.7,a1,123,0,{far}\n",
+      prints: "ann\tdesk\tsip:ann@10.0.0.7\t122\t0\t{far}\tchallenge 9: confirmed\n"
+        + "ann\tdesk\tsip:ann@10.0.0.7\t123\t0\t{far}\taccepted\n",
+    )
+
+    expect_run(
+      "challenges",
+      prints: "1\tann\tdesk\tsip:ann@10.0.0.7\t120\t0\t{far}\tconfirmed\n"
+        + "2\tann\tsoft\tsip:ann@10.0.0.9\t4\t0\t{far}\tconfirmed\n"
+        + "3\tbo\tdesk\tsip:bo@10.0.0.2\t7\t0\t{far}\tconfirmed\n"
+        + "4\tann\tdesk\tsip:ann@10.0.0.8\t1\t0\t{far}\trejected\n"
+        + "5\tann\tdesk\tsip:ann@10.0.0.6\t1\t0\t2020-01-01T00:00:00.000Z\trejected (timed out)\n"
+        + "6\tann\tsoft\tsip:ann@10.0.0.10\t1\t0\t{far}\topen (reboot)\n"
+        + "7\tann\tdesk\tsip:ann@10.0.0.66\t121\t0\t{far}\trejected (stale)\n"
+        + "8\tann\tdesk\tsip:ann@10.0.0.66\t1\t0\t{far}\trejected (stale)\n"
+        + "9\tann\tdesk\tsip:ann@10.0.0.7\t122\t0\t{far}\tconfirmed\n",
     )
   })
 }

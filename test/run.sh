@@ -20,6 +20,8 @@ expect_text() {
 
 expect_exit 4 "$PROGRAM" lookup ann
 expect_text err 'no store'
+expect_exit 4 "$PROGRAM" forget ann desk
+[ ! -e data ]
 
 expect_exit 0 "$PROGRAM" register ann desk sip:a --sequence 5 --answer confirm
 expect_exit 1 "$PROGRAM" register ann desk sip:b --sequence 4

@@ -17,6 +17,7 @@ pub type Command =
   | list                  // print every binding, and whether it's live
   // remove expired bindings, or else a person's or a device's
   | expire(person: Name?, device: Name?)
+  | forget(person: Name, device: Name)    // stop trusting a device, as when it's lost
   | challenges(Listing)                   // print every challenge, and how it ended
   | confirm(challenge: Int)               // let a challenged registration take effect
   | reject(challenge: Int)                // refuse a challenged registration

@@ -2,7 +2,7 @@
 pub module
 
 import time
-import values { Answer, Binding, Challenge, Outcome, Registration, Verdict }
+import values { Answer, Binding, Challenge, Forgotten, Outcome, Registration, Verdict }
 
 pub table Status | exit_code: u8 {
   done           | 0
@@ -88,11 +88,16 @@ pub fn challenges(all: [Challenge], only_open: Bool, is_reboot: fn(Registration)
   Reply { text }
 }
 
-pub fn expired(removed: [Binding], timed_out: [Challenge] = []) -> Reply {
+pub fn expired(removed: [Binding], ended: [Challenge] = []) -> Reply {
   var text = ""
   for binding in removed { text.add("{binding_cells(binding)}\tremoved\n") }
-  for challenge in timed_out { text.add("{describe(:challenged(challenge))}\n") }
+  for challenge in ended { text.add("{describe(:challenged(challenge))}\n") }
   Reply { text }
+}
+
+pub fn forgotten(outcome: Forgotten?) -> Reply {
+  done = outcome else return Reply { text: "not familiar\n", status: :refused }
+  Reply { text: expired(done.removed, done.ended.sorted_by(each => each.id)).text + "forgotten\n" }
 }
 
 fn describe(outcome: Outcome) -> Text {
