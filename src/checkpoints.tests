@@ -11,7 +11,8 @@ const far = "2090-01-01T00:00:00.000Z"
 
 // Ann has two phones of equal weight, and the one that was added first is the most recent. Bob's
 // binding has been removed, at sequence number 8. Challenge 5 was rejected, and 6 is open. Di's
-// phone has left the call ID d1 for d2. The tests make their writes to Cy's phone.
+// phone has left the call ID d1 for d2, and Ed's has been forgotten. The tests make their writes to
+// Cy's phone.
 fn fill_store(program: Str) {
   for (command, rows, exit_code) in [
     ("replay - --answer confirm", "ann,desk,sip:a,1,0,{far}\nann,soft,sip:s,1,0,{far}\n", 0),
@@ -28,6 +29,10 @@ fn fill_store(program: Str) {
     register =
       "register di desk sip:{id} --call-id {id} --sequence 1 --answer confirm --reboot confirm"
     expect run_command(register, program: program).exit_code == 0
+  }
+
+  for command in ["register ed desk sip:e --sequence 1 --answer confirm", "forget ed desk"] {
+    expect run_command(command, program: program).exit_code == 0
   }
 
   expect not has_had_checkpoint()
@@ -55,7 +60,8 @@ fn expect_nothing_lost() {
     == "stale: that call ID is retired\n"
   expect run_command("register di desk sip:d --call-id d2 --sequence 2").stdout == "accepted\n"
   expect run_command("confirm 5").stdout == "challenge 5: rejected\n"
-  expect run_command("register ann spy sip:x --sequence 2").stdout == "challenge 9: open\n"
+  expect run_command("register ann spy sip:x --sequence 2").stdout == "challenge 10: open\n"
+  expect run_command("register ed desk sip:e --sequence 2").stdout == "challenge 11: open\n"
   expect run_command("confirm 6").stdout == "challenge 6: confirmed\n"
   expect addresses("ann") == "sip:h sip:a sip:s"
 }
@@ -108,7 +114,7 @@ const reads: List<Text> = ["list", "lookup ann", "challenges"]
 
 test "any write can make a checkpoint, which includes that write" with scenarios {
   with_checkpoint_due(() => {
-    (write, address) = each(("replay newer", "sip:d"), ("expire cy", ""))
+    (write, address) = each(("replay newer", "sip:d"), ("expire cy", ""), ("forget cy desk", ""))
     expect run_command(write).exit_code == 0
     expect has_had_checkpoint()
 

@@ -97,6 +97,37 @@ test "a reboot that's confirmed beside another command acts as if one ran first"
   with_reboots(() => check_concurrent("confirm 5", other, reads: ["export", "challenges"]))
 }
 
+test "whatever fails, a device is forgotten in one write" with scenarios {
+  set_time_limit(120s)
+  with_reboots(() => {
+    check_all_or_nothing("forget ann desk", reads: ["export", "challenges"])
+  })
+}
+
+// Only a command that may write shows whether a device is familiar, so it can't be one of `reads`.
+test "whatever fails, a device is unfamiliar just when its binding has gone" with scenarios {
+  set_time_limit(120s)
+  with_reboots(() => {
+    was_acknowledged = simulate(() => run_command("forget ann desk").exit_code == 0)
+    power_loss()
+
+    has_gone = run_command("lookup ann") == CommandResult {}
+    expect has_gone or not was_acknowledged
+    expect run_command("register ann desk sip:a --sequence 6").stdout
+      == if has_gone { "challenge 7: open\n" } else { "accepted\n" }
+  })
+}
+
+test "a device that's forgotten beside another command doesn't ring, whichever runs first"
+    with scenarios {
+  set_time_limit(120s)
+  other = each("forget ann desk", "confirm 5", "replay newest", "replay reboots --reboot confirm")
+  with_reboots(() => {
+    check_concurrent("forget ann desk", other, reads: ["export", "challenges"])
+    expect run_command("lookup ann") == CommandResult {}
+  })
+}
+
 test "two runs can both be the first to use a store" with scenarios {
   with_office(
     () => check_concurrent(

@@ -33,6 +33,7 @@ type Step =
   | expire_all
   | expire_person(Person)
   | expire_device(Person, Device)
+  | forget(Person, Device)
   | pass_an_hour
   | set_clock_back
   | cut_power
@@ -40,8 +41,14 @@ type Step =
 data Entry { request: Request, address: Text, expires_at_hour: Int, is_removed: Bool = false }
 data Question { entry: Entry, state: Text }
 
-// `history` has every registration that ever took effect, oldest first.
-data Model { hour: Int = 0, history: List<Entry> = [], questions: List<Question> = [] }
+// `history` has every registration that took effect, oldest first, until its handset is forgotten.
+// Those whose call IDs were retired by then move to `still_retired`.
+data Model {
+  hour: Int = 0,
+  history: List<Entry> = [],
+  still_retired: List<Entry> = [],
+  questions: List<Question> = [],
+}
 
 const start = Moment.from_seconds(1_893_499_200)
 
@@ -90,7 +97,8 @@ fn Model.is_reboot(self, entry: Entry) -> Bool {
 }
 
 fn Model.is_retired(self, entry: Entry) -> Bool {
-  @latest(entry) is some(latest) and not same_call(latest, entry) and not @is_reboot(entry)
+  @still_retired.any(past => same_call(past, entry))
+    or (@latest(entry) is some(latest) and not same_call(latest, entry) and not @is_reboot(entry))
 }
 
 fn Model.shown_state(self, question: Question) -> Text {
@@ -230,6 +238,24 @@ fn Model.remove(edit self, is_chosen: fn(Entry) -> Bool) -> List<Text> {
   printed
 }
 
+fn Model.forget(edit self, is_lost: fn(Entry) -> Bool) -> CommandResult {
+  if not @history.any(is_lost) {
+    return CommandResult { exit_code: 1, stdout: "not familiar\n" }
+  }
+
+  var stdout = lines(@remove(is_lost))
+  for index, question in copy @questions {
+    if question.state == "open" and is_lost(question.entry) {
+      stdout += @answer(index + 1, :reject).stdout
+    }
+  }
+
+  retired = @history.filter(entry => is_lost(entry) and @is_retired(entry))
+  @still_retired.append(retired)
+  @history.retain(entry => not is_lost(entry))
+  CommandResult { stdout: "{stdout}forgotten\n" }
+}
+
 fn Model.ringing(self, person: Person) -> List<Text> {
   var printed = List<Text>()
   for is_heavy in [true, false] {
@@ -316,6 +342,8 @@ fn take_step(edit model: Model, step: Step, address: Str) {
       "expire {person.name} {device.name}",
       model.remove(entry => entry.request.person == person and entry.request.device == device),
     )
+    :forget(person, device) => expect run_command("forget {person.name} {device.name}")
+      == model.forget(entry => entry.request.person == person and entry.request.device == device)
     :pass_an_hour => model.hour += 1
     :set_clock_back => model.hour -= 1
     :cut_power => power_loss()
@@ -385,4 +413,19 @@ test "one familiar handset's reboots agree with the model" (rounds: BatchRounds)
   }
 
   compare_with_model(steps, storage.usual_checkpoint_size)
+}
+
+// Here one handset is forgotten in every round, while its namesake belongs to someone else.
+test "a handset that's forgotten again and again agrees with the model" (
+  rounds: BatchRounds,
+  has_checkpoints: Bool,
+) with scenarios {
+  set_time_limit(120s)
+  var steps = List<Step>()
+  for (batch, answers, step) in rounds {
+    rows = batch.map(request => Request { ..request, device: :desk })
+    steps.extend([:replay(rows, answers), step, :forget(:ann, :desk)])
+  }
+
+  compare_with_model(steps, if has_checkpoints { 1 } else { storage.usual_checkpoint_size })
 }

@@ -61,3 +61,11 @@ test "all that's in an old store has no call ID, which a reboot retires" with sc
     expect_line("confirm 3", "challenge 3: rejected (stale)", 1)
   })
 }
+
+test "an old store's devices are familiar until they're forgotten" with scenarios {
+  with_old_store(() => {
+    expect_line("forget bob desk", "forgotten")
+    expect_line("register bob desk sip:d --sequence 9", "challenge 5: open", 3)
+    expect_line("register ann desk sip:b --sequence 6", "accepted")
+  })
+}

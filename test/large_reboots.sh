@@ -59,3 +59,12 @@ one_device | expect_exit 0 replay - --reboot confirm
 expect_count 99999 'that call ID is retired$'
 expect_exit 0 lookup p0
 [ "$(head -n 1 out | cut -f3)" = sip:boot99999 ]
+
+# That device has 100,000 retired IDs by now. It's forgotten with as many open challenges.
+one_device | sed 's/,boot/,lost/' | expect_exit 3 replay -
+expect_exit 0 forget p0 d0
+expect_count 1 'removed$'
+expect_count 100000 'rejected$'
+grep '^challenge' out | sort -c -n -k2
+expect_exit 0 list
+expect_count 99999 'live$'
