@@ -38,7 +38,13 @@ fn run(store: Store, request: Command) -> Reply {
           or (request is :replay(_, options) and answer == options.reboot)))
   }
 
-  // Only `expire` removes bindings, and only those that it was asked to.
+  // Only `forget` and `expire` remove bindings, and only those that they were asked to.
+  claim before Registry.forget(_, handset, time) {
+    request is :forget(person, device)
+      and handset == Handset { person, device }
+      and last Clock.now returned time
+  }
+
   claim before Registry.expire(_, chosen) {
     match request {
       :expire(none, _) => last Clock.now returned now and chosen == :expired_by(now)
@@ -153,7 +159,7 @@ fn change<R: Owned>(store: Store, mode: storage.Mode, work: fn(edit Registry) ->
 
 fn save(edit writer: storage.Writer, saved: Registry, registry: Registry) {
   // Every command has to prove this, including any that's added later.
-  proved require registry.keeps_rules_since(saved)
+  proved require registry.may_follow(saved)
 
   // A restart gives this state, whether it replays the record or a checkpoint's snapshot.
   claim before storage.Writer.commit(_, record, _) { saved.after(record) == registry }

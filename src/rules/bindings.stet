@@ -212,6 +212,16 @@ fn is_selected(selection: Selection, handset: Handset, contact: Contact?) -> Boo
   }
 }
 
+// This device was familiar, and now it isn't. No other has changed, and nor have the retired IDs.
+pub spec fn forgot_only(handset: Handset, was: Bindings, now: Bindings) -> Bool {
+  was.familiar(handset) is not none
+    and now.familiar(handset) is none
+    and identical(now.retired, was.retired)
+    and every other: Handset {
+      other == handset or now.devices.get(other) == was.devices.get(other)
+    }
+}
+
 // Makes a device unfamiliar, and returns the bindings that it had, or none if it wasn't familiar.
 // Its retired call IDs stay retired.
 pub fn Bindings.forget(edit self, handset: Handset) -> List<Binding>? {

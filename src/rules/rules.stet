@@ -8,7 +8,8 @@ import values {
   Answer, Binding, Challenge, Forgotten, Handset, Outcome, Registration, Selection, Verdict,
 }
 import ./bindings {
-  Bindings, Device, has_no_handset_twice, is_in_ringing_order, removed_only, retired_only,
+  Bindings, Device, forgot_only, has_no_handset_twice, is_in_ringing_order, removed_only,
+  retired_only,
 }
 import ./challenges { ChallengeChanges, Challenges, Ticket, after_confirming }
 
@@ -39,6 +40,54 @@ pub spec fn Registry.keeps_rules_since(self, earlier: Registry) -> Bool {
             and challenge.registration.call_id == device.call_id
         }
     }
+}
+
+// What every saved change has to be.
+pub spec fn Registry.may_follow(self, earlier: Registry) -> Bool {
+  @keeps_rules_since(earlier) or any handset: Handset { @only_forgot(handset, earlier) }
+}
+
+// The device was familiar. Now it isn't, and has no binding and no open challenge. No challenge has
+// been added or confirmed, and the retired IDs and all that's another device's are as they were.
+pub spec fn Registry.only_forgot(self, handset: Handset, earlier: Registry) -> Bool {
+  @follows(earlier)
+    and forgot_only(handset, earlier.bindings, @bindings)
+    and keeps_challenges(earlier.challenges, @challenges)
+    and spares_others(handset, earlier.challenges, @challenges)
+    and every id, challenge in @challenges.by_id {
+      earlier.challenges.by_id.has(id)
+        and not is_newly_confirmed(id, challenge, earlier.challenges)
+        and (challenge.verdict is not none or challenge.registration.handset != handset)
+    }
+}
+
+// However many changes are saved after a device is forgotten, it has no binding unless one of its
+// challenges has been confirmed that didn't yet exist then. `later` begins with the state that
+// forgetting left.
+pub proof fn forgotten_needs_new_challenge(handset: Handset, earlier: Registry, later: [Registry]) {
+  require later.size > 0 and later[0].only_forgot(handset, earlier)
+  require every i in 1..later.size { later[i].may_follow(later[i - 1]) }
+
+  claim keeps_challenges(later[0].challenges, later[later.size - 1].challenges)
+  claim later[later.size - 1].bindings.familiar(handset) is none
+    or has_confirmed_since(handset, later[0].challenges, later[later.size - 1].challenges)
+  claim every binding: Binding {
+    if binding.handset == handset and later[later.size - 1].bindings.holds(binding) {
+      has_confirmed_since(handset, later[0].challenges, later[later.size - 1].challenges)
+    }
+  }
+
+  if later.size > 1 {
+    forgotten_needs_new_challenge(handset, earlier, later[..later.size - 1])
+  }
+}
+
+spec fn has_confirmed_since(handset: Handset, was: Challenges, now: Challenges) -> Bool {
+  any id, challenge in now.by_id {
+    not was.by_id.has(id)
+      and challenge.registration.handset == handset
+      and challenge.verdict == :confirmed
+  }
 }
 
 // No device is forgotten. None gets another contact without a higher sequence number, unless its
@@ -326,6 +375,32 @@ pub fn Registry.expire(edit self, selection: Selection) -> List<Binding> {
 // Removes a device's binding, rejects its open challenges and makes it unfamiliar. Returns none if
 // it wasn't familiar.
 pub fn Registry.forget(edit self, handset: Handset, now: Moment) -> Forgotten? {
+  claim (result is none) == ((old @bindings).familiar(handset) is none)
+  claim if result is none { identical(self, old self) } else { @only_forgot(handset, old self) }
+
+  // Each of its open challenges ends as `reject` would end it.
+  claim every id, earlier in old @challenges.by_id {
+    if result is not none and earlier.verdict is none and earlier.registration.handset == handset {
+      @challenges.by_id.get(id) is some(challenge)
+        and challenge.verdict == due_verdict(old @bindings, earlier.registration, :reject, now)
+    }
+  }
+
+  claim if result is some(forgotten) {
+    has_no_handset_twice(forgotten.removed) and every binding: Binding {
+      forgotten.removed.has(binding)
+        == ((old @bindings).holds(binding) and binding.handset == handset)
+    }
+  }
+
+  claim if result is some(forgotten) {
+    every challenge: Challenge {
+      forgotten.ended.has(challenge)
+        == (@challenges.by_id.get(challenge.id) == challenge
+          and (old @challenges).by_id.get(challenge.id) != challenge)
+    }
+  }
+
   removed = try @bindings.forget(handset)
   Forgotten { removed, ended: @challenges.reject_all(handset, now) }
 }
