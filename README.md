@@ -48,6 +48,29 @@ That acts as `confirm N` or `reject N` would, so a reboot that has already expir
 **The store can't tell which of two new IDs came first.** If you confirm the older one last, that
 retires the ID that the handset is using, and locks it out until it reboots again.
 
+## A lost handset
+`expire ann desk` only stops a handset ringing until its next registration. If it's lost or stolen,
+forget it. Here, in a new store, whoever has Ann's desk phone has rebooted it.
+
+    bindings register ann desk sip:ann@10.0.0.7 --call-id a1 --sequence 120 --answer confirm
+    bindings register ann desk sip:ann@10.0.0.66 --call-id b2 --sequence 1   # challenge 2: open (reboot)
+    bindings forget ann desk      # the binding is removed, challenge 2: rejected, forgotten
+    bindings register ann desk sip:ann@10.0.0.66 --call-id b2 --sequence 2   # challenge 3: open
+    bindings lookup ann           # nothing
+    bindings reject 3             # challenge 3: rejected
+    # The handset turns up, or a new one takes its name.
+    bindings register ann desk sip:ann@10.0.0.7 --call-id c3 --sequence 1    # challenge 4: open
+    bindings confirm 4            # challenge 4: confirmed
+    bindings lookup ann           # 10.0.0.7
+
+A forgotten device is challenged like one that the store has never seen, whatever its number. The
+one exception is that **its retired call IDs stay retired,** and are refused with no challenge.
+
+`--answer confirm` lets a forgotten handset back in, even from an old batch. And once its name is
+familiar again, the store can't tell the lost handset from a new one: it's accepted under the same
+call ID with a higher number, and is a reboot under a new ID. So while it's still missing, it's
+safer to give its replacement another device name.
+
 ## Commands
 The store is the folder ./data, unless `--store` names another. The first `register` or `replay`
 creates it. Any number of commands may run at once.
@@ -61,6 +84,7 @@ creates it. Any number of commands may run at once.
 | `challenges` | Prints every challenge, with its number first and its state last. With `--open`, only the open ones |
 | `expire` | Removes the bindings whose time has passed |
 | `expire PERSON [DEVICE]` | Removes that person's or that device's bindings now |
+| `forget PERSON DEVICE` | Removes a familiar device's binding, rejects its open challenges and makes it unfamiliar, as one write. For any other device it prints `not familiar`, and changes nothing |
 | `export` | Prints every binding as a batch |
 | `replay FILE` | Registers each row of a batch in order, as one write, and prints what became of each. `-` is standard input |
 
@@ -78,12 +102,12 @@ IDs, and the numbers of devices whose bindings were removed. For a full backup, 
 while no command is running. The log is bindings.0 and bindings.1, and bindings.count says how many
 writes it should have. If either of the log's files is missing, or the log has lost writes, the
 store is refused. Restore a backup, or remove bindings.count to go on with the writes that a
-shortened log still has. A build from before call IDs refuses a store that this one has written to.
+shortened log still has. A build from before `forget` refuses a store that this one has written to.
 
 | Exit code | Meaning |
 |-|-|
 | 0 | It's done, and on the disk. A batch may have had stale or rejected rows |
-| 1 | The registration was stale or rejected, or the challenge ended the other way |
+| 1 | The registration was stale or rejected, the challenge ended the other way, or the device to forget wasn't familiar |
 | 2 | The command line or the batch is wrong, and nothing changed |
 | 3 | A challenge was saved, and is waiting for an answer |
 | 4 | The store is missing, damaged or can't be written, and nothing changed |
@@ -99,9 +123,9 @@ for 100,000.
 - One under an ID that its familiar device has never had is challenged as a reboot, and changes no
   binding until it's confirmed. `--answer` leaves it open. Confirming it before it expires replaces
   the binding and retires the old ID. Nothing else retires one.
-- An unfamiliar device is challenged, and only gets a binding from a registration that's confirmed.
-  A later confirmation takes effect unless the registration has expired or become stale. One that's
-  given with the registration always does.
+- An unfamiliar device is challenged, unless it uses a retired ID, and only gets a binding from a
+  registration that's confirmed. A later confirmation takes effect unless the registration has
+  expired or become stale. One that's given with the registration always does.
 - A registration that takes effect is the most recent. Registering or answering changes no other
   device's binding or challenges, and no challenge that has ended.
 - A confirmation ends its device's other open challenges as stale, except those with the same ID
@@ -110,23 +134,30 @@ for 100,000.
 - A lookup has each of the person's unexpired bindings once, and no others, by weight and then by
   how recently they took effect.
 - Expiring removes exactly the selected bindings, returns them, and keeps their sequence numbers
-  and their current and retired call IDs. Clearing out expired bindings never removes a live one. No
-  other rule removes a binding, except by replacing it with a higher number or a confirmed reboot.
+  and their current and retired call IDs. Clearing out expired bindings never removes a live one.
+- Forgetting a familiar device removes its binding, ends its open challenges as rejecting them would,
+  and makes it unfamiliar. It changes no other device's binding or challenges, no challenge that has
+  ended and no retired ID. Forgetting any other device changes nothing.
+- Only expiring and forgetting remove a binding, except by replacing it with a higher number or a
+  confirmed reboot.
+- However many changes are saved after a device is forgotten, it has no binding until one of its
+  challenges that was raised after that is confirmed.
 - After any series of writes and checkpoints, replaying the log's records gives the state that the
   last write left.
 
 **The commands,** in src/main.stet:
-- No command saves a change that forgets a device or, under the same call ID, lowers its number or
-  gives it another address without a higher one. None saves one that loses a challenge or changes a
-  verdict. None makes a device familiar, or changes its ID, without confirming a challenge for that
-  device and ID. An ID that's left behind is retired for good, and no later command saves a new
-  binding under it. A command that's added later has to prove the same.
+- A saved change that forgets a device does nothing else. None lowers a familiar device's number
+  under the same call ID, or gives it another address under that ID without a higher one. None loses
+  a challenge or changes a verdict. None makes a device familiar, or changes a familiar one's ID,
+  without confirming a challenge for that device and ID. An ID that a familiar device leaves for
+  another is retired for good, and no later command saves a new binding under it. A command that's
+  added later has to prove the same.
 - The record that's handed to the log, and a checkpoint's snapshot, each replay to exactly the state
   being saved. A command that may write only prints its answer after saving has succeeded.
 - A challenge is only given the answer that's on the command line, and `--reboot` only answers a
-  reboot that was just raised. Only `expire` calls the rule that removes bindings, with the
-  selection that it was given. `lookup` replies with the rule's result, for that person and the
-  clock's time.
+  reboot that was just raised. Only `expire` calls the rule that expires bindings, with the
+  selection that it was given, and only `forget` the rule that forgets, for the device that it was
+  given. `lookup` replies with the rule's result, for that person and the clock's time.
 
 The proofs stop at the log's functions, at the parsed command line, and where a result is turned
 into text. They don't say that a command finishes, or can't run out of memory.
@@ -145,8 +176,9 @@ only `restart_restores` and `Registry.after` exist just for claims.
   lost an acknowledged write.
 - The rest of each command: that it passes on the right registration and time, saves the state
   that the rule left, and prints the right text and exit code. The whole program is compared with a
-  plain model, including batches, reboots and a clock that's set back. That also covers that
-  `--reboot` does answer, and what `challenges` shows as `open (reboot)` or leaves out for `--open`.
+  plain model, including batches, reboots, forgetting and a clock that's set back. That also covers
+  that `--reboot` does answer and `forget` does forget, the order of `forget`'s lines, and what
+  `challenges` shows as `open (reboot)` or leaves out for `--open`.
 - Reading and writing batches, and opening a store from before call IDs.
 
 ## What's checked as it runs
