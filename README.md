@@ -120,12 +120,12 @@ for 100,000.
 **The rules,** in src/rules, for any state and any input:
 - A registration under its device's current call ID takes effect if its sequence number is higher.
   Otherwise it's refused and changes nothing, and so is any under a retired ID.
-- One under an ID that its familiar device has never had is challenged as a reboot, and changes no
-  binding until it's confirmed. `--answer` leaves it open. Confirming it before it expires replaces
-  the binding and retires the old ID. Nothing else retires one.
+- A familiar device's registration under a new ID is challenged as a reboot, and changes no binding
+  until it's confirmed. `--answer` leaves it open. Confirming it while it's open and unexpired
+  replaces the binding and retires the old ID. Nothing else retires an ID.
 - An unfamiliar device is challenged, unless it uses a retired ID, and only gets a binding from a
-  registration that's confirmed. A later confirmation takes effect unless the registration has
-  expired or become stale. One that's given with the registration always does.
+  registration that's confirmed. `confirm N` takes effect unless the challenge has ended, or its
+  registration has expired or become stale. `--answer confirm` takes effect even if it has expired.
 - A registration that takes effect is the most recent. Registering or answering changes no other
   device's binding or challenges, and no challenge that has ended.
 - A confirmation ends its device's other open challenges as stale, except those with the same ID
@@ -138,29 +138,41 @@ for 100,000.
 - Forgetting a familiar device removes its binding, ends its open challenges as rejecting them would,
   and makes it unfamiliar. It changes no other device's binding or challenges, no challenge that has
   ended and no retired ID. Forgetting any other device changes nothing.
-- Only expiring and forgetting remove a binding, except by replacing it with a higher number or a
+- A binding stays until it's removed by expiring or forgetting, or replaced by a higher number or a
   confirmed reboot.
 - However many changes are saved after a device is forgotten, it has no binding until one of its
   challenges that was raised after that is confirmed.
 - After any series of writes and checkpoints, replaying the log's records gives the state that the
   last write left.
 
-**The commands,** in src/main.stet:
-- A saved change that forgets a device does nothing else. None lowers a familiar device's number
-  under the same call ID, or gives it another address under that ID without a higher one. None loses
-  a challenge or changes a verdict. None makes a device familiar, or changes a familiar one's ID,
-  without confirming a challenge for that device and ID. An ID that a familiar device leaves for
-  another is retired for good, and no later command saves a new binding under it. A command that's
-  added later has to prove the same.
-- The record that's handed to the log, and a checkpoint's snapshot, each replay to exactly the state
-  being saved. A command that may write only prints its answer after saving has succeeded.
-- A challenge is only given the answer that's on the command line, and `--reboot` only answers a
-  reboot that was just raised. Only `expire` calls the rule that expires bindings, with the
-  selection that it was given, and only `forget` the rule that forgets, for the device that it was
-  given. `lookup` replies with the rule's result, for that person and the clock's time.
+**The commands,** in src/main.stet. No saved change, even by a command that's added later:
+- lowers a familiar device's number under the same call ID, or gives it another address under that
+  ID without a higher number;
+- makes a device familiar, or changes a familiar one's ID, without confirming a challenge for that
+  device and ID;
+- changes a familiar device's ID without retiring the old one, frees a retired ID, or makes a new
+  binding under an ID that was already retired;
+- loses a challenge, or changes how one ended;
+- forgets a device and also changes another, or raises or confirms a challenge.
 
-The proofs stop at the log's functions, at the parsed command line, and where a result is turned
-into text. They don't say that a command finishes, or can't run out of memory.
+And of today's commands:
+- What's handed to the log, for a write or a checkpoint, replays to exactly the state being saved. A
+  command that may write only prints its answer after saving has succeeded.
+- A challenge is only given the answer that's on the command line, and `--reboot` only answers a
+  reboot that was just raised.
+- Only `expire` uses the rule for expiring, and only `forget` the rule for forgetting, each for just
+  the bindings or the device that it was given.
+- `lookup` replies with what the rule finds for that person, at the clock's time.
+
+**Where the proofs stop:**
+- A "device" is a person's name and a device's name, and not the handset itself. Once a forgotten
+  name is confirmed again, the lost handset can get calls under it, as "A lost handset" explains.
+- Reading the command line or a batch isn't proved, so the rules go by the call ID that was read. A
+  batch's IDs are only read from a column that's headed exactly `call_id`. Under any other heading
+  they count as no ID, with no warning, so a row with a retired ID can take effect.
+- Writing and reading the log's files, and turning a result into text, are only tested.
+- Nothing says that a command finishes. It could crash or run out of memory, and a steady stream of
+  overlapping lookups can keep a write waiting, even `forget`.
 
 `stet prove --list-claims` says "no program uses it" of the claims in src/rules. It says that of any
 folder that package.stet marks `restricted`, even where main calls it. That mark is what keeps the
