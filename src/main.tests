@@ -248,6 +248,48 @@ test "one bad row refuses the whole batch" with scenarios {
   })
 }
 
+fn store_files() -> List<List<u8>?> {
+  ["0", "1", "count"].map(suffix => read_file_bytes("data/bindings.{suffix}"))
+}
+
+// The batch has to leave the office's store as it is, and not create a new one.
+fn expect_refused(rows: [u8], complaint: Str) {
+  earlier = store_files()
+  for folder in ["data", "new"] {
+    ran = run_command("--store {folder} replay - --answer confirm --reboot confirm", input: rows)
+    expect ran.exit_code == 2 and ran.stdout == "" and ran.stderr.contains(complaint)
+  }
+
+  expect store_files() == earlier
+  expect not main_host().edit_disk((edit disk) => disk.is_folder("new"))
+}
+
+test "a misspelt heading doesn't bring back a retired call ID" with scenarios {
+  with_office(() => {
+    for id in ["a1", "b2"] {
+      _ = run_command("register ann desk sip:{id} --call-id {id} --sequence 1 --reboot confirm")
+    }
+
+    heading = each("call-id", "Call_ID", " call_id", "call_id ", "")
+    row = each("ann,desk,sip:a1,a1,120,0,2090-01-01T00:00:00.000Z\n", "")
+    expect_refused(
+      "person,device,address,{heading},sequence,weight,expires\n{row}",
+      "\"{heading}\"",
+    )
+    expect run_command("register ann desk sip:b2 --call-id b2 --sequence 2") == prints("accepted\n")
+  })
+}
+
+test "a batch can't have a column to spare" with scenarios {
+  with_office(
+    () => expect_refused(
+      "person,device,address,sequence,weight,expires,call_id,notes\n"
+        + "bo,desk,sip:bo@10.0.0.2,1,0,2090-01-01T00:00:00.000Z,b1,reception\n",
+      "notes",
+    )
+  )
+}
+
 test "an export replayed into a new store rings in the same order" with scenarios {
   with_office(() => {
     _ = run_command("register ann soft sip:s --sequence 1 --answer confirm")
