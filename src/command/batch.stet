@@ -25,6 +25,11 @@ pub fn read(file: Path?) -> List<Registration> {
 }
 
 fn parse(text: Str) -> List<Registration> {
+  // No batch is read that has a heading the store doesn't know.
+  claim if succeeds and csv.table_of(csv.without_bom(text, true), ',') is [headings, ..] {
+    every heading in headings { is_known(heading) }
+  }
+
   // This is what a failed export leaves, so it mustn't pass for a batch with no rows.
   if text.is_blank() {
     fail Invalid { reason: "the batch is empty, without even a header" }
@@ -38,6 +43,10 @@ fn parse(text: Str) -> List<Registration> {
     sequence: row.sequence,
     contact: Contact { address: new_name(row.address), weight: row.weight, expires: row.expires },
   })
+}
+
+spec fn is_known(heading: [u8]) -> Bool {
+  heading is "person" | "device" | "address" | "call_id" | "sequence" | "weight" | "expires"
 }
 
 // Row can't ask for this, since an export has to write every saved name.

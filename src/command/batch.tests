@@ -1,3 +1,5 @@
+import random
+
 const header = "person,device,address,sequence,weight,expires\n"
 
 fn complaint(text: Str) -> Text {
@@ -61,4 +63,66 @@ test "a batch needs its header, but no rows" {
   expect parse(
     each("", "\n", "\u{feff}", "ann,desk,sip:a,1,0,2030-01-01T13:00:00Z\n")
   ) fails Invalid { .. }
+}
+
+// The columns that README.md gives, each with a cell that's still valid with its end cut off.
+table Column | cell: Str {
+  person     | "Zoë"
+  device     | "desk"
+  address    | "sip:zoe@10.0.0.71"
+  call_id    | "abcd1234"
+  sequence   | "120"
+  weight     | "15"
+  expires    | "2090-01-01T00:00:00Z"
+}
+
+data Layout { has_call_id: Bool, seed: u8 }
+
+// The columns may come in any order.
+fn Layout.columns(self) -> List<Column> {
+  var columns = Column.all.filter(column => @has_call_id or column != :call_id)
+  var rng = random.new(@seed)
+  rng.shuffle(edit columns)
+  columns
+}
+
+fn line_of(cells: [Text], ending: csv.LineEnding = :lf) -> Text {
+  var writer = csv.Writer.for_programs(',', line_ending: ending)
+  writer.write_row(cells)
+  writer.take_text()
+}
+
+type Heading = capitals(Column) | padded(Column, before: Text, after: Text) | other(Text)
+
+fn Heading.spelling(self) -> Text {
+  match self {
+    :capitals(column) => column.name.upper_ascii()
+    :padded(column, before, after) => "{before}{column.name}{after}"
+    :other(text) => text
+  }
+}
+
+test "a batch is read just if all of its headings are known, and otherwise one is named" (
+  layout: Layout,
+  added: Heading?,
+  place: u8,
+  has_row: Bool,
+) {
+  var headings = layout.columns().map(column => "{column.name}")
+  var cells = layout.columns().map(column => "{column.cell}")
+  if added is some(heading) {
+    at = Int(place) % (headings.size + 1)
+    headings.insert(at, heading.spelling())
+    cells.insert(at, "abcd1234")
+  }
+
+  // A spreadsheet begins with this mark, and only a second one would be part of a heading.
+  text = "\u{feff}" + line_of(headings) + if has_row { line_of(cells) } else { "" }
+  if headings.first_where(heading => Column.from_name(heading) is none) is some(unknown) {
+    expect complaint(text).contains("\"{unknown}\"")
+  } else if Set.of(headings).size < headings.size {
+    expect parse(text) fails Invalid { .. }
+  } else {
+    expect parse(text).size == Int(has_row)
+  }
 }
