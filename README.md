@@ -95,7 +95,8 @@ tabs between them. A batch is CSV:
     ann,desk,sip:ann@10.0.0.8,2,0,2030-01-01T13:00:00Z
 
 It may also have a `call_id` column, where an empty cell means no ID. An export has that column,
-after `address`, if any of its bindings has an ID.
+after `address`, if any of its bindings has an ID. The columns may come in any order. A batch with
+any other heading is refused, even an empty one or one that only differs by a capital or a space.
 
 An export has only bindings. So a store that's built from one lacks the challenges, the retired call
 IDs, and the numbers of devices whose bindings were removed. For a full backup, copy the folder
@@ -164,12 +165,14 @@ And of today's commands:
   the bindings or the device that it was given.
 - `lookup` replies with what the rule finds for that person, at the clock's time.
 
+**Batches,** in src/command/batch.stet. No rows are read from one that has an unknown heading. That
+a good batch is accepted is only tested.
+
 **Where the proofs stop:**
 - A "device" is a person's name and a device's name, and not the handset itself. Once a forgotten
   name is confirmed again, the lost handset can get calls under it, as "A lost handset" explains.
-- Reading the command line or a batch isn't proved, so the rules go by the call ID that was read. A
-  batch's IDs are only read from a column that's headed exactly `call_id`. Under any other heading
-  they count as no ID, with no warning, so a row with a retired ID can take effect.
+- Reading the command line or a batch's cells isn't proved, so the rules go by the call ID that was
+  read.
 - Writing and reading the log's files, and turning a result into text, are only tested.
 - Nothing says that a command finishes. It could crash or run out of memory, and a steady stream of
   overlapping lookups can keep a write waiting, even `forget`.

@@ -18,6 +18,8 @@ data Row {
 
 Row is csv.Csv
 
+const known_headings = csv.column_names<Row>()
+
 // Reads standard input if there's no file.
 pub fn read(file: Path?) -> List<Registration> {
   contents = io.reader_or_stdin(file).read_all() catch e { fail Invalid { reason: e.unquoted() } }
@@ -26,15 +28,14 @@ pub fn read(file: Path?) -> List<Registration> {
 
 fn parse(text: Str) -> List<Registration> {
   // No batch is read that has a heading the store doesn't know.
-  claim if succeeds and csv.table_of(csv.without_bom(text, true), ',') is [headings, ..] {
-    every heading in headings { is_known(heading) }
-  }
+  claim if succeeds { has_known_headings(text) }
 
   // This is what a failed export leaves, so it mustn't pass for a batch with no rows.
   if text.is_blank() {
     fail Invalid { reason: "the batch is empty, without even a header" }
   }
 
+  check_headings(text)
   options = csv.RecordOptions { allow_missing: ["call_id"] }
   rows = csv.decode<Row>(text, ',', options) catch e { fail Invalid { reason: "bad batch: {e}" } }
   rows.map(row => Registration {
@@ -43,6 +44,23 @@ fn parse(text: Str) -> List<Registration> {
     sequence: row.sequence,
     contact: Contact { address: new_name(row.address), weight: row.weight, expires: row.expires },
   })
+}
+
+// Decoding ignores a column that it doesn't know, so a misspelt call_id would pass for no ID.
+fn check_headings(text: Str) {
+  claim if succeeds { has_known_headings(text) }
+
+  var reader = csv.reader(text, ',')
+  _ = reader.next() catch e { fail Invalid { reason: "bad batch: {e}" } }
+  unknown = reader.row.first_where(heading => not known_headings.has(heading)) else return
+  fail Invalid {
+    reason: "bad batch: the heading \"{unknown}\" isn't one of {known_headings.join(", ")}",
+  }
+}
+
+spec fn has_known_headings(text: Str) -> Bool {
+  first_row = csv.table_of(csv.without_bom(text, true), ',').first() else return true
+  every heading in first_row { is_known(heading) }
 }
 
 spec fn is_known(heading: [u8]) -> Bool {
