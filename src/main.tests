@@ -290,6 +290,27 @@ test "a batch can't have a column to spare" with scenarios {
   )
 }
 
+test "a batch that's cut short in a call ID isn't taken for a reboot" with scenarios {
+  with_office(() => {
+    _ = run_command("register ann desk sip:b --call-id abcd1234 --sequence 1 --reboot confirm")
+    ending = each("\n", "\r\n")
+    cut = "person,device,address,sequence,weight,expires,call_id{ending}"
+      + "ann,desk,sip:c,2,0,2090-01-01T00:00:00.000Z,abcd"
+    expect_refused(cut, "may have been cut short, and has to end with a line ending")
+
+    expect run_command("replay - --reboot confirm", input: "{cut}1234{ending}")
+      == prints("ann\tdesk\tsip:c\t2\t0\t2090-01-01T00:00:00.000Z\taccepted\n")
+  })
+}
+
+test "half an address isn't saved, even if the cut is inside a character" with scenarios {
+  with_office(() => {
+    whole = "person,device,sequence,weight,expires,address\n"
+      + "ann,desk,6,0,2090-01-01T00:00:00.000Z,sip:zoë\r\n"
+    expect_refused(whole.bytes[..whole.size - each(1..=4)], "cut short")
+  })
+}
+
 test "an export replayed into a new store rings in the same order" with scenarios {
   with_office(() => {
     _ = run_command("register ann soft sip:s --sequence 1 --answer confirm")
