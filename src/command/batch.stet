@@ -27,8 +27,9 @@ pub fn read(file: Path?) -> List<Registration> {
 }
 
 fn parse(text: Str) -> List<Registration> {
-  // No batch is read that has a heading the store doesn't know.
+  // No batch is read that has a heading the store doesn't know, or an unfinished last line.
   claim if succeeds { has_known_headings(text) }
+  claim if succeeds { text.bytes.last() == '\n' }
 
   // This is what a failed export leaves, so it mustn't pass for a batch with no rows.
   if text.is_blank() {

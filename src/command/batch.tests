@@ -1,4 +1,5 @@
 import random
+import system { FakeDisk }
 
 const header = "person,device,address,sequence,weight,expires\n"
 
@@ -124,5 +125,31 @@ test "a batch is read just if all of its headings are known, and otherwise one i
     expect parse(text) fails Invalid { .. }
   } else {
     expect parse(text).size == Int(has_row)
+  }
+}
+
+fn read_bytes(contents: [u8]) -> List<Registration> {
+  io.save("batch.csv", contents)
+  read("batch.csv")
+}
+
+test "wherever a batch is cut, it's refused as cut short or has just its whole rows" (
+  layout: Layout,
+  ending: csv.LineEnding,
+) with Fs, Disk, FileInfo, FileControl = FakeDisk.new() {
+  first_line = line_of(layout.columns().map(column => "{column.name}"), ending)
+  row = line_of(layout.columns().map(column => "{column.cell}"), ending)
+  whole = first_line + row + row
+  rows = read_bytes(whole)
+  expect rows.size == 2
+
+  between_rows = [first_line.size, first_line.size + row.size]
+  for size in 1..whole.size {
+    found = read_bytes(whole.bytes[..size]) catch Invalid(invalid) {
+      expect not between_rows.has(size) and invalid.reason.contains("cut short")
+      continue
+    }
+
+    expect between_rows.find(size) is some(count) and found == rows[..count]
   }
 }
