@@ -20,7 +20,8 @@
 8. A forgotten handset gets no calls until a challenge raised after it was forgotten is confirmed.
 9. Forgetting one device never changes another, even one of the same name that belongs to someone
    else.
-10. No row takes effect from a batch that has a heading the store doesn't know.
+10. No row takes effect from a batch that has a heading the store doesn't know, or an unfinished
+    last line.
 
 ## Other rules
 - An administrator answers challenges. One that nobody answers is rejected once its registration's

@@ -98,6 +98,9 @@ It may also have a `call_id` column, where an empty cell means no ID. An export 
 after `address`, if any of its bindings has an ID. The columns may come in any order. A batch with
 any other heading is refused, even an empty one or one that only differs by a capital or a space.
 
+Every line has to end in LF or CRLF, even the last, or the batch is refused as one that may have been
+cut short. **A cut exactly between rows can't be noticed,** and the rows before it are replayed.
+
 An export has only bindings. So a store that's built from one lacks the challenges, the retired call
 IDs, and the numbers of devices whose bindings were removed. For a full backup, copy the folder
 while no command is running. The log is bindings.0 and bindings.1, and bindings.count says how many
@@ -165,8 +168,8 @@ And of today's commands:
   the bindings or the device that it was given.
 - `lookup` replies with what the rule finds for that person, at the clock's time.
 
-**Batches,** in src/command/batch.stet. No rows are read from one that has an unknown heading. That
-a good batch is accepted is only tested.
+**Batches,** in src/command/batch.stet. No rows are read from one that has an unknown heading, or
+whose last line has no ending. That a good batch is accepted is only tested.
 
 **Where the proofs stop:**
 - A "device" is a person's name and a device's name, and not the handset itself. Once a forgotten

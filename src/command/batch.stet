@@ -23,13 +23,20 @@ const known_headings = csv.column_names<Row>()
 // Reads standard input if there's no file.
 pub fn read(file: Path?) -> List<Registration> {
   contents = io.reader_or_stdin(file).read_all() catch e { fail Invalid { reason: e.unquoted() } }
-  parse(contents.utf8() else fail Invalid { reason: "the batch isn't UTF-8" })
+  parse(contents)
 }
 
-fn parse(text: Str) -> List<Registration> {
+fn parse(contents: [u8]) -> List<Registration> {
   // No batch is read that has a heading the store doesn't know, or an unfinished last line.
-  claim if succeeds { has_known_headings(text) }
-  claim if succeeds { text.bytes.last() == '\n' }
+  claim if succeeds { has_known_headings(contents) }
+  claim if succeeds { contents.last() == '\n' }
+
+  // This comes first, since a cut can also split a character or a heading.
+  if not contents.is_empty() and not contents.ends_with("\n") {
+    fail Invalid { reason: "the batch may have been cut short, and has to end with a line ending" }
+  }
+
+  text = contents.utf8() else fail Invalid { reason: "the batch isn't UTF-8" }
 
   // This is what a failed export leaves, so it mustn't pass for a batch with no rows.
   if text.is_blank() {
@@ -59,7 +66,7 @@ fn check_headings(text: Str) {
   }
 }
 
-spec fn has_known_headings(text: Str) -> Bool {
+spec fn has_known_headings(text: [u8]) -> Bool {
   first_row = csv.table_of(csv.without_bom(text, true), ',').first() else return true
   every heading in first_row { is_known(heading) }
 }

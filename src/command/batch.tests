@@ -1,5 +1,4 @@
 import random
-import system { FakeDisk }
 
 const header = "person,device,address,sequence,weight,expires\n"
 
@@ -128,24 +127,19 @@ test "a batch is read just if all of its headings are known, and otherwise one i
   }
 }
 
-fn read_bytes(contents: [u8]) -> List<Registration> {
-  io.save("batch.csv", contents)
-  read("batch.csv")
-}
-
 test "wherever a batch is cut, it's refused as cut short or has just its whole rows" (
   layout: Layout,
   ending: csv.LineEnding,
-) with Fs, Disk, FileInfo, FileControl = FakeDisk.new() {
+) {
   first_line = line_of(layout.columns().map(column => "{column.name}"), ending)
   row = line_of(layout.columns().map(column => "{column.cell}"), ending)
   whole = first_line + row + row
-  rows = read_bytes(whole)
+  rows = parse(whole)
   expect rows.size == 2
 
   between_rows = [first_line.size, first_line.size + row.size]
   for size in 1..whole.size {
-    found = read_bytes(whole.bytes[..size]) catch Invalid(invalid) {
+    found = parse(whole.bytes[..size]) catch Invalid(invalid) {
       expect not between_rows.has(size) and invalid.reason.contains("cut short")
       continue
     }
