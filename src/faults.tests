@@ -227,3 +227,33 @@ test "a lookup waits for a write that's under way" with scenarios {
     expect lookup.wait_for_exit(1m) == 0
   })
 }
+
+// Runs `scene` in the middle of another run's lookup.
+fn during_lookup<R>(scene: fn() -> R) -> R {
+  main_host().run_function(() => {
+    var outcome: R? = none
+    storage.read("data", _ => {
+      if outcome is none { outcome = scene() }
+      true
+    })
+
+    outcome else panic("the store has a record")
+  })
+}
+
+test "lookups run alongside each other, but not ahead of a write that's waiting" with scenarios {
+  with_office(() => {
+    (forget, lookup) = during_lookup(() => {
+      expect run_command("lookup ann").stdout.contains("sip:a")
+
+      writer = start_command("forget ann desk")
+      wait(1s)
+      reader = start_command("lookup ann")
+      wait(1s)
+      (writer, reader)
+    })
+
+    expect forget.wait_for_exit(1s) == 0
+    expect lookup.wait_for_exit(1s) == 0 and lookup.stdout() == ""
+  })
+}
