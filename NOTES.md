@@ -22,6 +22,7 @@
    else.
 10. No row takes effect from a batch that has a heading the store doesn't know, or an unfinished
     last line.
+11. Lookups can't keep a write from its turn, and never see half of one.
 
 ## Other rules
 - An administrator answers challenges. One that nobody answers is rejected once its registration's
@@ -65,4 +66,5 @@
   because a crash in the very first write can leave them.
 - A write is only acknowledged once it's counted in bindings.count. If that file is missing, the log
   is taken as it is, and the next command that may write makes the file again.
+- Beside eight loops of lookups, with up to 100,000 devices, a write finishes within five seconds.
 - One malformed row refuses a whole batch.

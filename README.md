@@ -73,7 +73,9 @@ safer to give its replacement another device name.
 
 ## Commands
 The store is the folder ./data, unless `--store` names another. The first `register` or `replay`
-creates it. Any number of commands may run at once.
+creates it. Any number of commands may run at once. `lookup`, `list` and `export` run alongside each
+other, and work on a full disk or a store that can only be read. The others may write, and take turns.
+One that's next only waits for the lookups that are ahead of it, and later lookups wait for it.
 
 | Command | What it does |
 |-|-|
@@ -118,7 +120,8 @@ shortened log still has. A build from before `forget` refuses a store that this 
 | 5 | The output was lost, or the disk failed and the change may or may not have been saved |
 
 Each command reads the whole store. That takes about 5 ms for 1,000 devices, and 0.2 s and 120 MB
-for 100,000.
+for 100,000. At that size, beside eight loops of lookups on four cores, a write takes about a second.
+Writes that wait together go in no set order, and each adds about that much to the others' wait.
 
 ## What's proved
 **The rules,** in src/rules, for any state and any input:
@@ -177,8 +180,7 @@ whose last line has no ending. That a good batch is accepted is only tested.
 - Reading the command line or a batch's cells isn't proved, so the rules go by the call ID that was
   read.
 - Writing and reading the log's files, and turning a result into text, are only tested.
-- Nothing says that a command finishes. It could crash or run out of memory, and a steady stream of
-  overlapping lookups can keep a write waiting, even `forget`.
+- Nothing says that a command finishes. It could crash or run out of memory.
 
 `stet prove --list-claims` says "no program uses it" of the claims in src/rules. It says that of any
 folder that package.stet marks `restricted`, even where main calls it. That mark is what keeps the
@@ -190,6 +192,8 @@ only `restart_restores` and `Registry.after` exist just for claims.
   kills, power cuts, failing disks and checkpoints, and with several commands at once. A write
   that's cut off before it's acknowledged is kept whole or not at all. Crashes in a checkpoint are
   mostly tried with a small limit on the log's size, and only a few at the real 4 MiB.
+- That lookups can't keep a write from its turn, and never see half of one, and that a command
+  that's killed while it waits holds up no others.
 - That a store is refused if its log has a missing file or a damaged or unreadable record, or has
   lost an acknowledged write.
 - The rest of each command: that it passes on the right registration and time, saves the state

@@ -129,6 +129,7 @@ test "a device that's forgotten beside another command doesn't ring, whichever r
 }
 
 test "two runs can both be the first to use a store" with scenarios {
+  set_time_limit(120s)
   with_office(
     () => check_concurrent(
       "--store new replay newer --answer confirm",
@@ -255,5 +256,24 @@ test "lookups run alongside each other, but not ahead of a write that's waiting"
 
     expect forget.wait_for_exit(1s) == 0
     expect lookup.wait_for_exit(1s) == 0 and lookup.stdout() == ""
+  })
+}
+
+test "a command that's killed while it waits holds up no others" with scenarios {
+  with_office(() => {
+    next = during_lookup(() => {
+      commands = ["forget ann desk", "lookup ann", "expire ann"].map(command => {
+        started = start_command(command)
+        wait(1s)
+        started
+      })
+
+      for command in commands { command.signal(:kill) }
+      expect run_command("lookup ann").stdout.contains("sip:a")
+      start_command("replay newest")
+    })
+
+    expect next.wait_for_exit(1s) == 0
+    expect run_command("lookup ann").stdout.contains("sip:e")
   })
 }

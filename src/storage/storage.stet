@@ -7,6 +7,7 @@ pub module
 
 import error
 import io
+import tasks
 import server/wal
 
 const log_name = "bindings"
@@ -144,10 +145,42 @@ fn read_count(folder: Path) -> Int {
 
 fn save_count(folder: Path, writes: Int) { io.save("{folder}/{count_name}", "{writes}\n") }
 
+// A turn is a lock on the folder, which readers share. By itself, that would keep a writer out for
+// as long as readers overlapped. So a run holds a gate while it waits, and a writer that has the
+// gate only waits for the runs that were ahead of it.
 fn take_turn(folder: Path, shared: Bool) -> io.Lock {
-  io.lock("{folder}/", shared: shared) catch e {
-    fail if e.reason is :missing { Failure.no_store } else { Failure.unreadable(e.unquoted()) }
+  loop {
+    gate = hold_gate(folder, shared) catch e { fail Failure.unreadable(e.unquoted()) }
+
+    // There's no gate until the first write, so a run that found none has to look again.
+    return io.lock("{folder}/", if gate is none { 0s } else { forever }, shared) catch e {
+      if e.reason is :busy and tasks.sleep(20ms) == :woke { continue }
+      fail if e.reason is :missing { Failure.no_store } else { Failure.unreadable(e.unquoted()) }
+    }
   }
+}
+
+// The gate is a lock on byte 1 of a log file, so it needs nothing written, and ends if the run is
+// killed. The log locks byte 0 itself, and on some systems `File.lock` would clash with that.
+fn hold_gate(folder: Path, shared: Bool) -> io.File? {
+  file = open_to_lock("{folder}/{log_name}.0", shared) catch e {
+    if e.reason is :missing | :not_folder { return none }
+    fail e
+  }
+
+  loop {
+    match Disk.lock(file.handle, at: 1, count: 1, mode: if shared { :shared } else { :exclusive }) {
+      :done => return file
+      // A delay that grew would let newer runs overtake this one again and again.
+      :failed(:busy) => if tasks.sleep(2ms) != :woke { fail file.error(:busy) }
+      :failed(reason) => fail file.error(reason)
+    }
+  }
+}
+
+// Only an exclusive lock needs permission to write.
+fn open_to_lock(path: Path, shared: Bool) -> io.File {
+  if shared { io.open(path) } else { io.open_to_write(path, create: false, durable: false) }
 }
 
 // The log is two files. Fails if one has been lost, since it may have held the latest records, and

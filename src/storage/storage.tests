@@ -1,3 +1,4 @@
+import file_details
 import sim
 import system { FakeDisk }
 import tasks
@@ -168,6 +169,14 @@ test "a full disk refuses a write, and can still be read" {
   add("a")
   Disk.free_bytes = 0
   expect add("b".repeat(10_000)) fails :not_saved(_)
+  expect saved() == "a"
+}
+
+test "a store that can only be read refuses a write, and can still be read" {
+  add("a")
+  for name in io.list_names("store") { file_details.chmod("store/{name}", 0o400) }
+  file_details.chmod("store", 0o500)
+  expect add("b") fails :unreadable(_)
   expect saved() == "a"
 }
 
