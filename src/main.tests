@@ -362,6 +362,20 @@ test "a mistyped folder isn't taken for an empty store" with scenarios {
   })
 }
 
+const every_command: List<Text> = [
+  "lookup ann",
+  "list",
+  "export",
+  "challenges",
+  "expire",
+  "expire ann",
+  "forget ann desk",
+  "confirm 1",
+  "reject 1",
+  "register ann desk sip:old --sequence 1 --answer confirm",
+  "replay - --answer confirm",
+]
+
 test "a store that has lost one of its files is refused, and left as it is" with scenarios {
   with_office(() => {
     (lost, kept) = each(("bindings.0", "bindings.1"), ("bindings.1", "bindings.0"))
@@ -369,19 +383,7 @@ test "a store that has lost one of its files is refused, and left as it is" with
     kept_contents = read_file_bytes("data/{kept}")
     remove_file("data/{lost}")
 
-    for command in [
-      "lookup ann",
-      "list",
-      "export",
-      "challenges",
-      "expire",
-      "expire ann",
-      "forget ann desk",
-      "confirm 1",
-      "reject 1",
-      "register ann desk sip:old --sequence 1 --answer confirm",
-      "replay - --answer confirm",
-    ] {
+    for command in every_command {
       expect run_command(command, input: mixed_batch)
         == complains("the store can't be opened: {lost} is missing; restore a backup", 4)
     }
@@ -410,6 +412,44 @@ test "a store whose log was cut short doesn't go back to an old address" with sc
     }
 
     expect read_file_bytes("data/bindings.0") == copy cut
+  })
+}
+
+fn expect_told_to_restore() {
+  earlier = store_files()
+  for command in every_command {
+    ran = run_command(command, input: mixed_batch)
+    expect ran.exit_code == 4 and ran.stdout == "" and ran.stderr.contains("restore a backup")
+  }
+
+  expect store_files() == earlier
+}
+
+test "a long log that was cut short is to be restored, with or without its count" with scenarios {
+  set_time_limit(120s)
+  with_office(() => {
+    for n in 1..=300 {
+      _ = run_command("register p{n} desk sip:{n} --sequence 1 --answer confirm")
+    }
+
+    for name in ["data/bindings.0", "data/bindings.1"] {
+      log = read_file_bytes(name) else panic("there's no {name}")
+      write_file(name, log.first_items(40_000))
+    }
+
+    expect_told_to_restore()
+    remove_file("data/bindings.count")
+    expect_told_to_restore()
+  })
+}
+
+test "a log that has been written over is to be restored" with scenarios {
+  with_office(() => {
+    for name in ["data/bindings.0", "data/bindings.1"] {
+      write_file(name, "not a log\n".repeat(20))
+    }
+
+    expect_told_to_restore()
   })
 }
 
