@@ -116,34 +116,92 @@ fn do_damage(name: Str, damage: Damage, earlier_files: Map<Text, List<u8>>) {
   Fs.files[name] = contents
 }
 
-test "whatever becomes of the log, the store has every write or is refused and left as it is" (
-  writes: Writes,
-  damages: [Damage?; 2],
-) {
-  var acknowledged = "", before_last_write = Map<Text, List<u8>>()
+// Returns the records that were acknowledged.
+fn write_and_damage(writes: Writes, damages: [Damage?; 2]) -> List<Text> {
+  var records = List<Text>(), before_last_write = Map<Text, List<u8>>()
   for index, has_checkpoint in writes {
     before_last_write = Fs.files
     record = "<{index}>".pad_end(50 << index)
     add(record, if has_checkpoint { 1 } else { usual_checkpoint_size })
-    acknowledged += record
+    records.push(record)
   }
 
   for index, damage in damages {
     if damage is some(done) { do_damage(log_files[index], done, before_last_write) }
   }
 
-  is_damaged = damages.any(damage => damage is not none)
+  records
+}
+
+fn complaint(work: fn() fails Failure) -> Text {
+  work() catch failure { return "{failure}" }
+  "it opened"
+}
+
+// Readers and writers have to be told to restore a backup, and leave the files as they are.
+fn expect_refused(replay: fn([u8]) -> Bool) {
   damaged_files = copy Fs.files
+  var complaints: List<Text> = [complaint(() => read("store", replay))]
+  for mode in Mode.all {
+    complaints.push(complaint(() => { _ = open("store", mode, replay) }))
+  }
+
+  expect Fs.files == damaged_files
+  for text in complaints {
+    expect text.starts_with("unreadable") and text.contains("restore a backup")
+  }
+}
+
+test "whatever becomes of the log, the store has every write or is refused and left as it is" (
+  writes: Writes,
+  damages: [Damage?; 2],
+) {
+  acknowledged = write_and_damage(writes, damages).join("")
   found = saved() catch _ {
-    expect is_damaged
-    expect add("next") fails :unreadable(_)
-    expect Fs.files == damaged_files
+    expect damages.any(damage => damage is not none)
+    expect_refused(_ => true)
     return
   }
 
   expect found == acknowledged
   add("next")
   expect saved() == "{acknowledged}next"
+}
+
+test "if a refusal says how many writes are left, removing the count goes on with just those" (
+  writes: Writes,
+  damages: [Damage?; 2],
+) {
+  records = write_and_damage(writes, damages)
+  _ = saved() catch :unreadable(reason) {
+    rest = reason.strip_prefix("its log has only ") else return
+    left = rest.cut(' ').0.to_int() else panic("it's a number")
+    io.remove(count_file)
+    if left > 0 { expect saved() == records[..left].join("") }
+
+    add("next")
+    expect saved() == "{records[..left].join("")}next"
+    return
+  }
+}
+
+test "a log that's refused is left as it is, even with no count or a record that isn't understood" (
+  writes: Writes,
+  damages: [Damage?; 2],
+  has_count: Bool,
+  unknown: u8,
+) {
+  _ = write_and_damage(writes, damages)
+  if not has_count { io.remove(count_file) }
+
+  mark = "<{Int(unknown) % 8}>"
+  read("store", record => not record.contains(mark)) catch e {
+    if e is :no_store {
+      expect not has_count and log_files.all(name => (Fs.files.get(name)?.size else 0) == 0)
+    } else {
+      expect_refused(record => not record.contains(mark))
+    }
+  }
 }
 
 const count_file = "store/bindings.count"
