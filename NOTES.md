@@ -61,10 +61,11 @@
   saved with a no-break or other Unicode space at its edge can be looked up, exported, expired and
   forgotten, but not registered again.
 - A sequence number is 0 or more.
-- A store whose log has lost a write or one of its two files is refused by every command and left as
-  it is, even if that file was the spare one. Empty log files with no bindings.count are no store,
-  because a crash in the very first write can leave them.
-- A write is only acknowledged once it's counted in bindings.count. If that file is missing, the log
-  is taken as it is, and the next command that may write makes the file again.
+- A store whose log has lost one of its two files is refused even if that was the spare one. Empty
+  log files with no bindings.count are no store, because a crash in the very first write can leave
+  them.
+- A write is only acknowledged once it's counted in bindings.count. If that file is missing, the next
+  command that may write makes it again. Removing it is only a way past a refusal that says that the
+  log has only so many of its writes.
 - Beside eight loops of lookups, with up to 100,000 devices, a write finishes within five seconds.
 - One malformed row refuses a whole batch.

@@ -106,9 +106,12 @@ cut short. **A cut exactly between rows can't be noticed,** and the rows before 
 An export has only bindings. So a store that's built from one lacks the challenges, the retired call
 IDs, and the numbers of devices whose bindings were removed. For a full backup, copy the folder
 while no command is running. The log is bindings.0 and bindings.1, and bindings.count says how many
-writes it should have. If either of the log's files is missing, or the log has lost writes, the
-store is refused. Restore a backup, or remove bindings.count to go on with the writes that a
-shortened log still has. A build from before `forget` refuses a store that this one has written to.
+writes it should have. A build from before `forget` refuses a store that this one has written to.
+
+If the log is damaged, has lost writes or lacks one of its files, every command refuses the store,
+leaves it as it is, and says to `restore a backup`. Only if the refusal says `its log has only N of M
+writes` can you remove bindings.count instead, and go on with those N. If N is 0, the next `register`
+or `replay` starts a new store. **A lost write may be a `forget`, so that the handset rings again.**
 
 | Exit code | Meaning |
 |-|-|
@@ -195,7 +198,7 @@ only `restart_restores` and `Registry.after` exist just for claims.
 - That lookups can't keep a write from its turn, and never see half of one, and that a command
   that's killed while it waits holds up no others.
 - That a store is refused if its log has a missing file or a damaged or unreadable record, or has
-  lost an acknowledged write.
+  lost an acknowledged write, and that the advice for such a store works.
 - The rest of each command: that it passes on the right registration and time, saves the state
   that the rule left, and prints the right text and exit code. The whole program is compared with a
   plain model, including batches, reboots, forgetting and a clock that's set back. That also covers

@@ -204,4 +204,9 @@ fn lost_file(number: Int) -> Failure {
   :unreadable("{log_name}.{number} is missing; restore a backup")
 }
 
-fn unreadable(e: error.Error) -> Failure { :unreadable(e.operator_message()) }
+// The log's own message only sometimes says what to do about damage.
+fn unreadable(e: error.Error) -> Failure {
+  message = e.operator_message()
+  needs_advice = e.cause is :damaged and not message.contains("restore a backup")
+  :unreadable(if needs_advice { "{message}; restore a backup" } else { message })
+}

@@ -204,6 +204,13 @@ test "a log that's refused is left as it is, even with no count or a record that
   }
 }
 
+test "a torn end isn't cut off a log that has a record that isn't understood" {
+  _ = write_and_damage([false, false], [:cut(80), none])
+  io.save(count_file, "1\n")
+  if each(false, true) { io.remove(count_file) }
+  expect_refused(_ => false)
+}
+
 const count_file = "store/bindings.count"
 
 test "a count that was cut short isn't taken for a lower one" {
