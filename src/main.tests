@@ -362,6 +362,18 @@ test "a mistyped folder isn't taken for an empty store" with scenarios {
   })
 }
 
+test "a store's path may end in /." with scenarios {
+  with_office(() => {
+    expect run_command("--store data/. forget ann desk") == prints("{desk}\tremoved\nforgotten\n")
+    expect run_command("lookup ann") == prints("")
+
+    expect run_command(
+      "--store new/. register ann desk sip:a --sequence 5 --answer confirm"
+    ).exit_code == 0
+    expect run_command("--store new lookup ann") == prints("{desk}\n")
+  })
+}
+
 const every_command: List<Text> = [
   "lookup ann",
   "list",

@@ -33,5 +33,13 @@ expect_exit 0 "$PROGRAM" --store other/store register bob desk sip:b --sequence 
 expect_exit 0 "$PROGRAM" --store other/store list
 [ "$(cut -f1,7 out)" = "$(printf 'bob\tlive')" ]
 
+ln -s other/store link
+for store in other/store/. "$PWD/other/store/./." link/.; do
+  expect_exit 0 "$PROGRAM" --store "$store" lookup bob
+  expect_text out sip:b
+done
+expect_exit 0 "$PROGRAM" --store new/. register cy desk sip:c --sequence 1 --answer confirm
+expect_exit 0 "$PROGRAM" --store new forget cy desk
+
 expect_exit 0 "$PROGRAM" --help
 expect_text out usage
