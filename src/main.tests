@@ -388,6 +388,33 @@ const every_command: List<Text> = [
   "replay - --answer confirm",
 ]
 
+// Each of these, after a folder's path, names that folder again.
+table Detour | spelling: Str {
+  slash      | "/"
+  dot        | "/."
+  up_and_in  | "/../new"
+}
+
+type Detours = List<Detour> where it.size <= 4
+
+test "every command finds the same store, however its path is spelt" (
+  has_leading_dot: Bool,
+  detours: Detours,
+) with scenarios {
+  scenarios.run(main, autostart: false, () => {
+    path = (if has_leading_dot { "./new" } else { "new" })
+      + detours.map(each => "{each.spelling}").join("")
+    for command in ["replay - --answer confirm"] + every_command {
+      set_clock(noon)
+      ran = run_command("--store {path} {command}", input: mixed_batch)
+      expected = run_command(command, input: mixed_batch)
+      expect ran.exit_code == expected.exit_code and ran.stdout == expected.stdout
+    }
+
+    expect run_command("--store new export") == run_command("export")
+  })
+}
+
 test "a store that has lost one of its files is refused, and left as it is" with scenarios {
   with_office(() => {
     (lost, kept) = each(("bindings.0", "bindings.1"), ("bindings.1", "bindings.0"))
