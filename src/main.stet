@@ -191,7 +191,7 @@ fn main() -> u8 { run_program(storage.usual_checkpoint_size) }
 // Tests pass a small size, so that a small store has checkpoints too.
 pub fn run_program(checkpoint_size: Int) -> u8 {
   options = cli.read<Options>("bindings") catch e { return cli.report(e) }
-  store = Store { folder: options.store?.path() else "data", checkpoint_size }
+  store = Store { folder: options.folder(), checkpoint_size }
   reply = run(store, options.command) catch failure {
     return match failure {
       Invalid(invalid) => report(:invalid_input, invalid.reason)

@@ -402,6 +402,9 @@ test "every command finds the same store, however its path is spelt" (
   detours: Detours,
 ) with scenarios {
   scenarios.run(main, autostart: false, () => {
+    // As for any program, new/.. leads nowhere until there's such a folder.
+    if detours.has(:up_and_in) { main_host().run_function(() => io.make_folders("new")) }
+
     path = (if has_leading_dot { "./new" } else { "new" })
       + detours.map(each => "{each.spelling}").join("")
     for command in ["replay - --answer confirm"] + every_command {

@@ -53,6 +53,15 @@ pub Register is cli.Cli {
 pub Replay is cli.Cli { answer as "--answer", reboot as "--reboot" }
 pub Listing is cli.Cli
 
+pub fn Options.folder(self) -> Path {
+  named = @store?.setting() else return "data"
+
+  // Joining a name to a final dot would make /./, which is a marker in a Path. One that's already
+  // in a Setting is harmless, so this adds the slash there.
+  folder = if named.ends_with("/.") { named.join_path("") } else { named }
+  "{folder}"
+}
+
 // Input that can't be acted on.
 pub data Invalid { reason: Text }
 
