@@ -1,11 +1,5 @@
 # Notes
 
-## Open questions
-- Should `forget` also free a device's retired call IDs? Its ticket says that whatever a forgotten
-  device sends is challenged, but rule 6 says that a retired ID never takes effect again. Rule 6 is
-  kept, so such a registration is still refused, with no challenge. The cost is that if "no ID" was
-  retired, a replacement handset that sends none needs another device name.
-
 ## Rules that must always hold
 1. A binding only gives way to a higher number under the same call ID, or to a confirmed reboot. A
    stale registration is refused, and changes nothing.
@@ -32,6 +26,8 @@
   challenged.
 - A forgotten device's sequence number and current call ID count for nothing. That ID isn't retired,
   either by `forget` or by the confirmation that makes the device familiar again.
+- `forget` doesn't free retired call IDs. So if "no ID" was retired, a replacement handset that sends
+  none needs another device name.
 - `forget` leaves the open challenges of a device that isn't familiar as they are.
 - Each registration from an unfamiliar device gets its own challenge. Its sequence number counts
   for nothing until it's confirmed, so a stranger can't lock the real device out.
