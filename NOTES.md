@@ -26,8 +26,8 @@
   challenged.
 - A forgotten device's sequence number and current call ID count for nothing. That ID isn't retired,
   either by `forget` or by the confirmation that makes the device familiar again.
-- `forget` doesn't free retired call IDs. So if "no ID" was retired, a replacement handset that sends
-  none needs another device name.
+- `forget` doesn't free retired call IDs. So if "no ID" was retired, a replacement handset that
+  sends none needs another device name.
 - `forget` leaves the open challenges of a device that isn't familiar as they are.
 - Each registration from an unfamiliar device gets its own challenge. Its sequence number counts
   for nothing until it's confirmed, so a stranger can't lock the real device out.
@@ -60,9 +60,9 @@
 - A store whose log has lost one of its two files is refused even if that was the spare one. Empty
   log files with no bindings.count are no store, because a crash in the very first write can leave
   them.
-- A write is only acknowledged once it's counted in bindings.count. If that file is missing, the next
-  command that may write makes it again. Removing it is only a way past a refusal that says that the
-  log has only so many of its writes.
+- A write is only acknowledged once it's counted in bindings.count. If that file is missing, the
+  next command that may write makes it again. Removing it is only a way past a refusal that says
+  that the log has only so many of its writes.
 - Beside eight loops of lookups, with up to 100,000 devices, a write finishes within five seconds.
 - A `--store` path that ends in `/.` names the same store as it does without that.
 - One malformed row refuses a whole batch.

@@ -74,8 +74,9 @@ safer to give its replacement another device name.
 ## Commands
 The store is the folder ./data, unless `--store` names another. The first `register` or `replay`
 creates it. Any number of commands may run at once. `lookup`, `list` and `export` run alongside each
-other, and work on a full disk or a store that can only be read. The others may write, and take turns.
-One that's next only waits for the lookups that are ahead of it, and later lookups wait for it.
+other, and work on a full disk or a store that can only be read. The others may write, and take
+turns. One that's next only waits for the lookups that are ahead of it, and later lookups wait for
+it.
 
 | Command | What it does |
 |-|-|
@@ -100,8 +101,9 @@ It may also have a `call_id` column, where an empty cell means no ID. An export 
 after `address`, if any of its bindings has an ID. The columns may come in any order. A batch with
 any other heading is refused, even an empty one or one that only differs by a capital or a space.
 
-Every line has to end in LF or CRLF, even the last, or the batch is refused as one that may have been
-cut short. **A cut exactly between rows can't be noticed,** and the rows before it are replayed.
+Every line has to end in LF or CRLF, even the last, or the batch is refused as one that may have
+been cut short. **A cut exactly between rows can't be noticed,** and the rows before it are
+replayed.
 
 An export has only bindings. So a store that's built from one lacks the challenges, the retired call
 IDs, and the numbers of devices whose bindings were removed. For a full backup, copy the folder
@@ -109,9 +111,10 @@ while no command is running. The log is bindings.0 and bindings.1, and bindings.
 writes it should have. A build from before `forget` refuses a store that this one has written to.
 
 If the log is damaged, has lost writes or lacks one of its files, every command refuses the store,
-leaves it as it is, and says to `restore a backup`. Only if the refusal says `its log has only N of M
-writes` can you remove bindings.count instead, and go on with those N. If N is 0, the next `register`
-or `replay` starts a new store. **A lost write may be a `forget`, so that the handset rings again.**
+leaves it as it is, and says to `restore a backup`. Only if the refusal says `its log has only N of
+M writes` can you remove bindings.count instead, and go on with those N. If N is 0, the next
+`register` or `replay` starts a new store. **A lost write may be a `forget`, so that the handset
+rings again.**
 
 | Exit code | Meaning |
 |-|-|
@@ -123,8 +126,9 @@ or `replay` starts a new store. **A lost write may be a `forget`, so that the ha
 | 5 | The output was lost, or the disk failed and the change may or may not have been saved |
 
 Each command reads the whole store. That takes about 5 ms for 1,000 devices, and 0.2 s and 120 MB
-for 100,000. At that size, beside eight loops of lookups on four cores, a write takes about a second.
-Writes that wait together go in no set order, and each adds about that much to the others' wait.
+for 100,000. At that size, beside eight loops of lookups on four cores, a write takes about a
+second. Writes that wait together go in no set order, and each adds about that much to the others'
+wait.
 
 ## What's proved
 **The rules,** in src/rules, for any state and any input:
