@@ -63,6 +63,7 @@
 - A write is only acknowledged once it's counted in bindings.count. If that file is missing, the
   next command that may write makes it again. Removing it is only a way past a refusal that says
   that the log has only so many of its writes.
-- Beside eight loops of lookups, with up to 100,000 devices, a write finishes within five seconds.
+- Beside eight loops of lookups, with up to 100,000 devices, one write finishes within five seconds.
+  Writes that wait together have no such bound.
 - A `--store` path that ends in `/.` names the same store as it does without that.
 - One malformed row refuses a whole batch.
