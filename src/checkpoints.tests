@@ -4,10 +4,9 @@ import server/scenarios {
   CommandResult, check_all_or_nothing, check_concurrent, count_files_containing, power_loss,
   run_command,
 }
+import command/samples { header }
+import ./helpers { far, prints, reads }
 import ./main
-
-const header = "person,device,address,sequence,weight,expires\n"
-const far = "2090-01-01T00:00:00.000Z"
 
 // Ann has two phones of equal weight, and the one that was added first is the most recent. Bob's
 // binding has been removed, at sequence number 8. Challenge 5 was rejected, and 6 is open. Di's
@@ -55,7 +54,7 @@ fn expect_nothing_lost() {
   // The first command that may write cuts off any torn record, and says so on standard error.
   expect run_command("challenges").exit_code == 0
   expect run_command("register bob desk sip:b --sequence 8")
-    == CommandResult { exit_code: 1, stdout: "stale: the stored sequence number is 8\n" }
+    == prints("stale: the stored sequence number is 8\n", 1)
   expect run_command("register di desk sip:d --call-id d1 --sequence 2").stdout
     == "stale: that call ID is retired\n"
   expect run_command("register di desk sip:d --call-id d2 --sequence 2").stdout == "accepted\n"
@@ -109,8 +108,6 @@ fn with_checkpoint_due(scene: fn()) {
     },
   )
 }
-
-const reads: List<Text> = ["list", "lookup ann", "challenges"]
 
 test "any write can make a checkpoint, which includes that write" with scenarios {
   with_checkpoint_due(() => {

@@ -4,11 +4,11 @@ import server/scenarios {
   set_disk_fault, start_command, wait, write_file,
 }
 import storage
+import command/samples { header }
+import ./helpers { reads }
 import ./main
 
 // The expiry times are fixed, so that a command's result doesn't depend on when it's run.
-const header = "person,device,address,sequence,weight,expires\n"
-
 const office =
   header + "ann,desk,sip:a,5,0,2090-01-01T00:00:00Z\n" + "bob,desk,sip:b,1,0,2001-01-01T00:00:00Z\n"
 
@@ -32,8 +32,6 @@ fn with_office(scene: fn()) {
     },
   )
 }
-
-const reads: List<Text> = ["list", "lookup ann", "challenges"]
 
 table Write  | arguments: Str {
   newer      | "replay newer --answer confirm"

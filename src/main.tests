@@ -3,13 +3,11 @@ import server/scenarios {
   CommandResult, checkpoint, main_host, move_clock, read_file_bytes, remove_file, run_command,
   start_command, write_file,
 }
-
-const noon = Moment.from_seconds(1_893_499_200)  // 2030-01-01T12:00:00Z
-
-fn set_clock(to: Moment) { move_clock(to - Moment.from_ms(checkpoint().at)) }
+import command/samples { header }
+import ./helpers { complains, noon, prints, set_clock }
 
 // Runs a scene on a machine where Ann's desk phone is bound until 13:00, with sequence number 5.
-fn with_office(scene: fn()) {
+fn with_desk_phone(scene: fn()) {
   scenarios.run(main, autostart: false, () => {
     set_clock(noon)
     expect run_command("register ann desk sip:a --sequence 5 --answer confirm").exit_code == 0
@@ -19,14 +17,8 @@ fn with_office(scene: fn()) {
 
 const desk = "ann\tdesk\tsip:a\t5\t0\t2030-01-01T13:00:00.000Z"
 
-fn prints(stdout: Str, exit_code: Int = 0) -> CommandResult { CommandResult { exit_code, stdout } }
-
-fn complains(message: Str, exit_code: Int) -> CommandResult {
-  CommandResult { exit_code, stderr: "bindings: {message}\n" }
-}
-
 test "a binding is only replaced by a higher sequence number" with scenarios {
-  with_office(() => {
+  with_desk_phone(() => {
     expect run_command("register ann desk sip:b --sequence 5")
       == prints("stale: the stored sequence number is 5\n", 1)
     expect run_command("lookup ann") == prints("{desk}\n")
@@ -38,7 +30,7 @@ test "a binding is only replaced by a higher sequence number" with scenarios {
 }
 
 test "an unfamiliar device is challenged" with scenarios {
-  with_office(() => {
+  with_desk_phone(() => {
     expect run_command("register ann soft sip:s --sequence 1") == prints("challenge 2: open\n", 3)
     expect run_command("register ann soft sip:s --sequence 2 --answer reject")
       == prints("challenge 3: rejected\n", 1)
@@ -47,7 +39,7 @@ test "an unfamiliar device is challenged" with scenarios {
 }
 
 test "a rebooted handset counts from 1 again once it's confirmed" with scenarios {
-  with_office(() => {
+  with_desk_phone(() => {
     rebooted = "ann\tdesk\tsip:b\t1\t0\t2030-01-01T13:00:00.000Z"
     answer = each("", "--answer confirm", "--answer reject")
     expect run_command("register ann desk sip:b --call-id b2 --sequence 1 {answer}")
@@ -64,7 +56,7 @@ test "a rebooted handset counts from 1 again once it's confirmed" with scenarios
 }
 
 test "--reboot answers a reboot as confirm or reject would" with scenarios {
-  with_office(() => {
+  with_desk_phone(() => {
     register = "register ann desk sip:b --call-id b2 --sequence 1"
     expect run_command("{register} --answer confirm --reboot reject")
       == prints("challenge 2: rejected\n", 1)
@@ -81,7 +73,7 @@ test "--reboot answers a reboot as confirm or reject would" with scenarios {
 }
 
 test "--reboot doesn't answer for an unfamiliar device" with scenarios {
-  with_office(() => {
+  with_desk_phone(() => {
     expect run_command(
       "register ann soft sip:s --call-id s1 --sequence 1 --reboot {each("confirm", "reject")}"
     ) == prints("challenge 2: open\n", 3)
@@ -89,7 +81,7 @@ test "--reboot doesn't answer for an unfamiliar device" with scenarios {
 }
 
 test "an expired binding is listed, but not looked up" with scenarios {
-  with_office(() => {
+  with_desk_phone(() => {
     set_clock(noon + 1h)
     expect run_command("lookup ann") == prints("")
     expect run_command("list") == prints("{desk}\texpired\n")
@@ -97,7 +89,7 @@ test "an expired binding is listed, but not looked up" with scenarios {
 }
 
 test "a challenge waits for its answer, and keeps its verdict" with scenarios {
-  with_office(() => {
+  with_desk_phone(() => {
     for sequence in 1..=3 {
       expect run_command("register ann soft sip:s{sequence} --sequence {sequence}").exit_code == 3
     }
@@ -117,7 +109,7 @@ test "a challenge waits for its answer, and keeps its verdict" with scenarios {
 }
 
 test "a challenge that's been shown as timed out stays rejected" with scenarios {
-  with_office(() => {
+  with_desk_phone(() => {
     _ = run_command("register bob desk sip:b --sequence 1 --ttl 1m")
     earlier_cells = "1\t{desk}\tconfirmed\n2\tbob\tdesk\tsip:b\t1\t0\t2030-01-01T12:01:00.000Z"
     expect run_command("challenges") == prints("{earlier_cells}\topen\n")
@@ -131,7 +123,7 @@ test "a challenge that's been shown as timed out stays rejected" with scenarios 
 }
 
 test "challenges --open leaves out those that have ended, and saves what timed out" with scenarios {
-  with_office(() => {
+  with_desk_phone(() => {
     _ = run_command("register bob desk sip:b --sequence 1 --ttl 1m")
     _ = run_command("register bob soft sip:s --sequence 1")
     set_clock(noon + 1m)
@@ -144,7 +136,7 @@ test "challenges --open leaves out those that have ended, and saves what timed o
 }
 
 test "expire by itself only clears out what has run out of time" with scenarios {
-  with_office(() => {
+  with_desk_phone(() => {
     _ = run_command("register bob desk sip:b --sequence 1")
     expect run_command("expire") == prints("")
 
@@ -155,7 +147,7 @@ test "expire by itself only clears out what has run out of time" with scenarios 
 }
 
 test "expire removes a person's or a device's live binding for good" with scenarios {
-  with_office(() => {
+  with_desk_phone(() => {
     expect run_command("expire bob") == prints("")
     expect run_command("expire ann soft") == prints("")
     expect run_command(each("expire ann", "expire ann desk")) == prints("{desk}\tremoved\n")
@@ -166,7 +158,7 @@ test "expire removes a person's or a device's live binding for good" with scenar
 }
 
 test "forget removes a binding, live or expired, and only works once" with scenarios {
-  with_office(() => {
+  with_desk_phone(() => {
     set_clock(noon + each(0h, 1h))
     expect run_command("forget ann desk") == prints("{desk}\tremoved\nforgotten\n")
     expect run_command("list") == prints("")
@@ -178,7 +170,7 @@ test "forget removes a binding, live or expired, and only works once" with scena
 }
 
 test "forget needs both names, and changes nothing if they aren't familiar" with scenarios {
-  with_office(() => {
+  with_desk_phone(() => {
     _ = run_command("register ann soft sip:s --sequence 1")
     earlier = read_file_bytes("data/bindings.0")
     for names in ["ann soft", "ann dsek", "Ann desk", "bob desk", "desk ann"] {
@@ -195,7 +187,7 @@ test "forget needs both names, and changes nothing if they aren't familiar" with
 
 test "forget rejects challenges in the order of their numbers, with no binding to remove"
     with scenarios {
-  with_office(() => {
+  with_desk_phone(() => {
     _ = run_command("expire ann desk")
     var expected = ""
     for id in 2..=12 {
@@ -208,7 +200,7 @@ test "forget rejects challenges in the order of their numbers, with no binding t
 }
 
 test "a forgotten handset's retired call ID is still refused" with scenarios {
-  with_office(() => {
+  with_desk_phone(() => {
     _ = run_command("register ann desk sip:b --call-id b2 --sequence 1 --reboot confirm")
     expect run_command("forget ann desk").exit_code == 0
     expect run_command("register ann desk sip:a --sequence 6 {each("", "--answer confirm")}")
@@ -218,8 +210,6 @@ test "a forgotten handset's retired call ID is still refused" with scenarios {
   })
 }
 
-const header = "person,device,address,sequence,weight,expires\n"
-
 // A newer row, a stale one and an unfamiliar device.
 const mixed_batch = header
   + "ann,desk,sip:c,7,0,2030-01-01T13:00:00Z\n"
@@ -227,7 +217,7 @@ const mixed_batch = header
   + "ann,soft,sip:s,1,0,2030-01-01T13:00:00Z\n"
 
 test "each row of a batch follows the same rules as a registration" with scenarios {
-  with_office(() => {
+  with_desk_phone(() => {
     write_file("batch.csv", mixed_batch)
     newer = "ann\tdesk\tsip:c\t7\t0\t2030-01-01T13:00:00.000Z"
     expect run_command("replay batch.csv") == prints(
@@ -241,7 +231,7 @@ test "each row of a batch follows the same rules as a registration" with scenari
 }
 
 test "one bad row refuses the whole batch" with scenarios {
-  with_office(() => {
+  with_desk_phone(() => {
     expect run_command("replay -", input: "{mixed_batch}ann,desk\n").exit_code == 2
     expect run_command("replay missing.csv") == complains("missing.csv: no such file or folder", 2)
     expect run_command("list") == prints("{desk}\tlive\n")
@@ -252,7 +242,7 @@ fn store_files() -> List<List<u8>?> {
   ["0", "1", "count"].map(suffix => read_file_bytes("data/bindings.{suffix}"))
 }
 
-// The batch has to leave the office's store as it is, and not create a new one.
+// The batch has to leave the store as it is, and not create a new one.
 fn expect_refused(rows: [u8], complaint: Str) {
   earlier = store_files()
   for folder in ["data", "new"] {
@@ -265,7 +255,7 @@ fn expect_refused(rows: [u8], complaint: Str) {
 }
 
 test "a misspelt heading doesn't bring back a retired call ID" with scenarios {
-  with_office(() => {
+  with_desk_phone(() => {
     for id in ["a1", "b2"] {
       _ = run_command("register ann desk sip:{id} --call-id {id} --sequence 1 --reboot confirm")
     }
@@ -281,7 +271,7 @@ test "a misspelt heading doesn't bring back a retired call ID" with scenarios {
 }
 
 test "a batch can't have a column to spare" with scenarios {
-  with_office(
+  with_desk_phone(
     () => expect_refused(
       "person,device,address,sequence,weight,expires,call_id,notes\n"
         + "bo,desk,sip:bo@10.0.0.2,1,0,2090-01-01T00:00:00.000Z,b1,reception\n",
@@ -291,7 +281,7 @@ test "a batch can't have a column to spare" with scenarios {
 }
 
 test "a batch that's cut short in a call ID isn't taken for a reboot" with scenarios {
-  with_office(() => {
+  with_desk_phone(() => {
     _ = run_command("register ann desk sip:b --call-id abcd1234 --sequence 1 --reboot confirm")
     ending = each("\n", "\r\n")
     cut = "person,device,address,sequence,weight,expires,call_id{ending}"
@@ -304,7 +294,7 @@ test "a batch that's cut short in a call ID isn't taken for a reboot" with scena
 }
 
 test "half an address isn't saved, even if the cut is inside a character" with scenarios {
-  with_office(() => {
+  with_desk_phone(() => {
     whole = "person,device,sequence,weight,expires,address\n"
       + "ann,desk,6,0,2090-01-01T00:00:00.000Z,sip:zoë\r\n"
     expect_refused(whole.bytes[..whole.size - each(1..=4)], "cut short")
@@ -312,7 +302,7 @@ test "half an address isn't saved, even if the cut is inside a character" with s
 }
 
 test "an export replayed into a new store rings in the same order" with scenarios {
-  with_office(() => {
+  with_desk_phone(() => {
     _ = run_command("register ann soft sip:s --sequence 1 --answer confirm")
     _ = run_command("register ann desk sip:b --sequence 6")
     exported = run_command("export").stdout
@@ -327,7 +317,7 @@ test "an export replayed into a new store rings in the same order" with scenario
 }
 
 test "an export only has a call_id column while one of its bindings has an ID" with scenarios {
-  with_office(() => {
+  with_desk_phone(() => {
     _ = run_command("register bob desk sip:b --call-id b1 --sequence 1 --answer confirm")
     exported = run_command("export").stdout
     expect exported
@@ -344,7 +334,7 @@ test "an export only has a call_id column while one of its bindings has an ID" w
 }
 
 test "a mistyped folder isn't taken for an empty store" with scenarios {
-  with_office(() => {
+  with_desk_phone(() => {
     command = each(
       "lookup ann",
       "list",
@@ -363,7 +353,7 @@ test "a mistyped folder isn't taken for an empty store" with scenarios {
 }
 
 test "a store's path may end in /." with scenarios {
-  with_office(() => {
+  with_desk_phone(() => {
     expect run_command("--store data/. forget ann desk") == prints("{desk}\tremoved\nforgotten\n")
     expect run_command("lookup ann") == prints("")
 
@@ -419,7 +409,7 @@ test "every command finds the same store, however its path is spelt" (
 }
 
 test "a store that has lost one of its files is refused, and left as it is" with scenarios {
-  with_office(() => {
+  with_desk_phone(() => {
     (lost, kept) = each(("bindings.0", "bindings.1"), ("bindings.1", "bindings.0"))
     lost_contents = read_file_bytes("data/{lost}") else panic("there's no {lost}")
     kept_contents = read_file_bytes("data/{kept}")
@@ -439,7 +429,7 @@ test "a store that has lost one of its files is refused, and left as it is" with
 }
 
 test "a store whose log was cut short doesn't go back to an old address" with scenarios {
-  with_office(() => {
+  with_desk_phone(() => {
     for sequence in 6..=8 {
       expect run_command("register ann desk sip:new{sequence} --sequence {sequence}").exit_code == 0
     }
@@ -469,7 +459,7 @@ fn expect_told_to_restore() {
 
 test "a long log that was cut short is to be restored, with or without its count" with scenarios {
   set_time_limit(120s)
-  with_office(() => {
+  with_desk_phone(() => {
     for n in 1..=300 {
       _ = run_command("register p{n} desk sip:{n} --sequence 1 --answer confirm")
     }
@@ -486,7 +476,7 @@ test "a long log that was cut short is to be restored, with or without its count
 }
 
 test "a log that has been written over is to be restored" with scenarios {
-  with_office(() => {
+  with_desk_phone(() => {
     for name in ["data/bindings.0", "data/bindings.1"] {
       write_file(name, "not a log\n".repeat(20))
     }
@@ -496,7 +486,7 @@ test "a log that has been written over is to be restored" with scenarios {
 }
 
 test "bad input changes nothing" with scenarios {
-  with_office(() => {
+  with_desk_phone(() => {
     for arguments in [
       "ann desk sip:b",
       "ann desk sip:b --sequence -1",
@@ -517,7 +507,7 @@ test "bad input changes nothing" with scenarios {
 }
 
 test "a name can't begin or end with a space of any kind" with scenarios {
-  with_office(() => {
+  with_desk_phone(() => {
     space = each("\u{a0}", "\u{2003}", "\u{202f}", "\u{3000}")
     var names: List<Text> = ["ann", "desk", "sip:b"]
     edit name = names[each(0..3)]
@@ -533,7 +523,7 @@ test "a name can't begin or end with a space of any kind" with scenarios {
 }
 
 test "a saved name with such a space can still be exported and removed" with scenarios {
-  with_office(() => {
+  with_desk_phone(() => {
     person = "ann\u{a0}"
     main_host().run_function(() => {
       options = command.Register { sequence: 1, call_id: none, answer: :confirm, reboot: none }
@@ -550,7 +540,7 @@ test "a saved name with such a space can still be exported and removed" with sce
 }
 
 test "lost output is reported" with scenarios {
-  with_office(() => {
+  with_desk_phone(() => {
     process = start_command("list")
     process.close_output()
     expect process.wait_for_exit(1m) == 5

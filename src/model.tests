@@ -2,7 +2,8 @@
 // it. Every step is a new run, so each also tests a restart.
 import storage
 import time
-import server/scenarios { CommandResult, checkpoint, move_clock, power_loss, run_command }
+import server/scenarios { CommandResult, power_loss, run_command }
+import ./helpers { noon, prints, set_clock }
 import ./main
 
 type Person = ann | bob
@@ -50,8 +51,6 @@ data Model {
   questions: List<Question> = [],
 }
 
-const start = Moment.from_seconds(1_893_499_200)
-
 fn Entry.cell_list(self) -> List<Text> {
   [
     "{@request.person.name}",
@@ -59,7 +58,7 @@ fn Entry.cell_list(self) -> List<Text> {
     @address,
     "{@request.sequence}",
     if @request.is_heavy { "1" } else { "0" },
-    time.format(start + @expires_at_hour * 1h),
+    time.format(noon + @expires_at_hour * 1h),
   ]
 }
 
@@ -270,19 +269,10 @@ fn Model.ringing(self, person: Person) -> List<Text> {
   printed
 }
 
-fn expect_lines(command: Str, expected: [Text]) {
-  expect run_command(command) == CommandResult { stdout: lines(expected) }
-}
-
 fn expect_lines_in_any_order(command: Str, expected: [Text]) {
   ran = run_command(command)
   expect ran.exit_code == 0
   expect ran.stdout.lines().map(line => "{line}").sorted() == expected.sorted()
-}
-
-// Commands take time, so this is called before each step, and --ttl then ends on a whole hour.
-fn set_clock(hour: Int) {
-  move_clock(start + hour * 1h - Moment.from_ms(checkpoint().at))
 }
 
 fn Answers.options(self) -> Text {
@@ -294,7 +284,9 @@ fn Answers.options(self) -> Text {
 
 fn take_step(edit model: Model, step: Step, address: Str) {
   hour = model.hour
-  set_clock(hour)
+
+  // Commands take time, so the clock is set before each step, and --ttl then ends on a whole hour.
+  set_clock(noon + hour * 1h)
   match step {
     :register(request, answers) => {
       var command = "register {request.person.name} {request.device.name} {address}"
@@ -328,7 +320,8 @@ fn take_step(edit model: Model, step: Step, address: Str) {
         expected.push("{index + 1}\t{question.entry.cells()}\t{model.shown_state(question)}")
       }
 
-      expect_lines(if only_open { "challenges --open" } else { "challenges" }, expected)
+      command = if only_open { "challenges --open" } else { "challenges" }
+      expect run_command(command) == prints(lines(expected))
     }
     :expire_all => {
       removed = model.remove(entry => entry.expires_at_hour <= hour)
@@ -349,8 +342,10 @@ fn take_step(edit model: Model, step: Step, address: Str) {
     :cut_power => power_loss()
   }
 
-  set_clock(model.hour)
-  for person in Person.all { expect_lines("lookup {person.name}", model.ringing(person)) }
+  set_clock(noon + model.hour * 1h)
+  for person in Person.all {
+    expect run_command("lookup {person.name}") == prints(lines(model.ringing(person)))
+  }
 }
 
 fn compare_with_model(steps: [Step], checkpoint_size: Int) {
@@ -361,14 +356,11 @@ fn compare_with_model(steps: [Step], checkpoint_size: Int) {
 
     kept = model.history.filter(entry => not entry.is_removed)
     expect run_command("export").stdout == batch_of(kept)
-    expect_lines(
-      "list",
-      kept
-        .map(entry => {
-          "{entry.cells()}\t{if entry.expires_at_hour > model.hour { "live" } else { "expired" }}"
-        })
-        .sorted(),
-    )
+    listed = kept.map(entry => {
+      "{entry.cells()}\t{if entry.expires_at_hour > model.hour { "live" } else { "expired" }}"
+    })
+
+    expect run_command("list") == prints(lines(listed.sorted()))
     take_step(edit model, :list_challenges(false), "")
   })
 }

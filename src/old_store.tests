@@ -1,6 +1,7 @@
 // Opens a store that was written before there were call IDs.
 import codec
-import server/scenarios { CommandResult, run_command }
+import server/scenarios { run_command }
+import ./helpers { prints }
 import ./main
 
 // Ann's desk phone was challenged with the numbers 1, 5 and 9, and only challenge 2 was answered.
@@ -35,17 +36,14 @@ fn with_old_store(scene: fn()) {
   )
 }
 
-fn expect_line(command: Str, line: Str, exit_code: Int = 0) {
-  expect run_command(command) == CommandResult { exit_code, stdout: "{line}\n" }
-}
-
 test "an old store keeps its bindings, numbers and open challenges" with scenarios {
   with_old_store(() => {
-    expect_line("list", "ann\tdesk\tsip:b\t5\t0\t2090-01-01T00:00:00.000Z\tlive")
-    expect_line("register bob desk sip:d --sequence 8", "stale: the stored sequence number is 8", 1)
-    expect_line("register bob desk sip:d --sequence 9", "accepted")
-    expect_line("confirm 1", "challenge 1: rejected (stale)", 1)
-    expect_line("confirm 3", "challenge 3: confirmed")
+    expect run_command("list") == prints("ann\tdesk\tsip:b\t5\t0\t2090-01-01T00:00:00.000Z\tlive\n")
+    expect run_command("register bob desk sip:d --sequence 8")
+      == prints("stale: the stored sequence number is 8\n", 1)
+    expect run_command("register bob desk sip:d --sequence 9") == prints("accepted\n")
+    expect run_command("confirm 1") == prints("challenge 1: rejected (stale)\n", 1)
+    expect run_command("confirm 3") == prints("challenge 3: confirmed\n")
   })
 }
 
@@ -53,19 +51,20 @@ test "all that's in an old store has no call ID, which a reboot retires" with sc
   with_old_store(() => {
     for id, person in ["ann", "bob"] {
       register = "register {person} desk sip:new --sequence"
-      expect_line("{register} 1 --call-id b2", "challenge {5 + id}: open (reboot)", 3)
-      expect_line("confirm {5 + id}", "challenge {5 + id}: confirmed")
-      expect_line("{register} 99", "stale: that call ID is retired", 1)
+      expect run_command("{register} 1 --call-id b2")
+        == prints("challenge {5 + id}: open (reboot)\n", 3)
+      expect run_command("confirm {5 + id}") == prints("challenge {5 + id}: confirmed\n")
+      expect run_command("{register} 99") == prints("stale: that call ID is retired\n", 1)
     }
 
-    expect_line("confirm 3", "challenge 3: rejected (stale)", 1)
+    expect run_command("confirm 3") == prints("challenge 3: rejected (stale)\n", 1)
   })
 }
 
 test "an old store's devices are familiar until they're forgotten" with scenarios {
   with_old_store(() => {
-    expect_line("forget bob desk", "forgotten")
-    expect_line("register bob desk sip:d --sequence 9", "challenge 5: open", 3)
-    expect_line("register ann desk sip:b --sequence 6", "accepted")
+    expect run_command("forget bob desk") == prints("forgotten\n")
+    expect run_command("register bob desk sip:d --sequence 9") == prints("challenge 5: open\n", 3)
+    expect run_command("register ann desk sip:b --sequence 6") == prints("accepted\n")
   })
 }

@@ -1,6 +1,5 @@
 import random
-
-const header = "person,device,address,sequence,weight,expires\n"
+import ./samples { header }
 
 fn complaint(text: Str) -> Text {
   _ = parse(text) catch e { return e.reason }

@@ -1,0 +1,25 @@
+// What the tests of the whole program share. They run the real main on a simulated machine.
+import server/scenarios { CommandResult, checkpoint, move_clock }
+
+// With this fixed expiry time, a command's result doesn't depend on when it's run.
+pub const far = "2090-01-01T00:00:00.000Z"
+
+pub const noon = Moment.from_seconds(1_893_499_200)  // 2030-01-01T12:00:00Z
+
+pub fn set_clock(to: Moment) { move_clock(to - Moment.from_ms(checkpoint().at)) }
+
+// The commands by which a test of faults or of races sees what's in the store.
+pub const reads: List<Text> = ["list", "lookup ann", "challenges"]
+
+// The whole result of a command, to compare with what `run_command` returns.
+pub fn prints(stdout: Str, exit_code: Int = 0, stderr: Str = "") -> CommandResult {
+  CommandResult { exit_code, stdout, stderr }
+}
+
+pub fn complains(message: Str, exit_code: Int) -> CommandResult {
+  prints("", exit_code, stderr: "bindings: {message}\n")
+}
+
+// What a store's first write puts on standard error.
+pub const new_store_notice =
+  "journal: bindings wasn't in data, so a new empty one was created there\n"
