@@ -1,29 +1,16 @@
 #!/bin/sh
 # Runs each command that writes beside eight loops of lookups. Each has to finish in five seconds.
 set -eu
+. "$(dirname "$0")/helpers.sh"
 
-# Prints a batch with this many devices, and this sequence number.
-batch() {
-  awk -v devices="$1" -v sequence="$2" 'BEGIN {
-    print "person,device,address,sequence,weight,expires"
-    for (i = 0; i < devices; i++) printf "p%d,desk,sip:%d,%d,0,2999-01-01T00:00:00Z\n", i, i, sequence
-  }'
-}
-
-expect_exit() {
-  expected_code=$1
-  shift
-  code=0
-  timeout 5 "$PROGRAM" "$@" > out || code=$?
-  [ "$code" = "$expected_code" ] || { echo "$*: exit code $code with $devices devices"; exit 1; }
-}
-
+time_limit=5
 trap 'rm -f busy; wait' EXIT
 
 for devices in 10000 100000; do
+  echo "with $devices devices"
   rm -rf data
-  batch "$devices" 1 | "$PROGRAM" replay - --answer confirm > out
-  batch 1000 2 > newer
+  batch rows="$devices" people="$devices" device=desk | "$PROGRAM" replay - --answer confirm > out
+  batch rows=1000 device=desk sequence=2 > newer
 
   touch busy
   loops=

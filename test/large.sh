@@ -1,22 +1,12 @@
 #!/bin/sh
 # Runs every command of the built program on 100,000 devices, which is enough for checkpoints.
 set -eu
+. "$(dirname "$0")/helpers.sh"
 
-# Prints a batch with this sequence number, in which 1,000 people have 100 devices each.
-batch() {
-  awk -v sequence="$1" 'BEGIN {
-    print "person,device,address,sequence,weight,expires"
-    for (i = 0; i < 100000; i++)
-      printf "p%d,d%d,sip:%d-%d,%d,%d,2999-01-01T00:00:00.000Z\n", i % 1000, i, sequence, i, sequence, i % 7
-  }'
-}
+# In each round, 1,000 people register 100 devices each, with this sequence number.
+round() { batch sequence="$1" address="sip:$1-#" weights=7; }
 
-expect_count() {
-  count=$(grep -c "$2" out) || true
-  [ "$count" = "$1" ] || { echo "expected $1 lines with '$2', but got $count"; exit 1; }
-}
-
-batch 1 | "$PROGRAM" replay - --answer confirm > out
+round 1 | "$PROGRAM" replay - --answer confirm > out
 expect_count 100000 'confirmed$'
 
 # These have to come through the checkpoints: an open challenge, and a removed binding's number.
@@ -27,7 +17,7 @@ expect_count 100000 'confirmed$'
 
 first_size=$(cat data/* | wc -c)
 for sequence in 2 3 4 5 6 7 8 9; do
-  batch "$sequence" | "$PROGRAM" replay - > out
+  round "$sequence" | "$PROGRAM" replay - > out
   expect_count 100000 'accepted$'
 done
 
@@ -35,10 +25,10 @@ done
 [ "$(cat data/* | wc -c)" -lt $((first_size * 3)) ]
 [ "$(cat data/* | grep -ac sip:removed)" = 0 ]
 
-batch 8 | "$PROGRAM" replay - > out
+round 8 | "$PROGRAM" replay - > out
 expect_count 100000 'stale'
 
-batch 9 > expected
+round 9 > expected
 "$PROGRAM" export > out
 cmp expected out
 
