@@ -1,5 +1,6 @@
 // What the tests of the whole program share. They run the real main on a simulated machine.
-import server/scenarios { CommandResult, checkpoint, move_clock }
+import server/scenarios { CommandResult, checkpoint, move_clock, run_command }
+import ./main
 
 // With this fixed expiry time, a command's result doesn't depend on when it's run.
 pub const far = "2090-01-01T00:00:00.000Z"
@@ -23,3 +24,15 @@ pub fn complains(message: Str, exit_code: Int) -> CommandResult {
 // What a store's first write puts on standard error.
 pub const new_store_notice =
   "journal: bindings wasn't in data, so a new empty one was created there\n"
+
+// Runs a scene on a machine where Ann's desk phone is bound until 13:00, with sequence number 5.
+pub fn with_desk_phone(scene: fn()) {
+  scenarios.run(main.main, autostart: false, () => {
+    set_clock(noon)
+    expect run_command("register ann desk sip:a --sequence 5 --answer confirm").exit_code == 0
+    scene()
+  })
+}
+
+// That binding, as a command prints it.
+pub const desk = "ann\tdesk\tsip:a\t5\t0\t2030-01-01T13:00:00.000Z"

@@ -1,42 +1,9 @@
 // These tests run the real main on a simulated machine.
-import server/scenarios {
-  CommandResult, checkpoint, main_host, move_clock, read_file_bytes, remove_file, run_command,
-  start_command, write_file,
-}
 import command/samples { header }
-import ./helpers { complains, noon, prints, set_clock }
-
-// Runs a scene on a machine where Ann's desk phone is bound until 13:00, with sequence number 5.
-fn with_desk_phone(scene: fn()) {
-  scenarios.run(main, autostart: false, () => {
-    set_clock(noon)
-    expect run_command("register ann desk sip:a --sequence 5 --answer confirm").exit_code == 0
-    scene()
-  })
+import server/scenarios {
+  main_host, read_file_bytes, remove_file, run_command, start_command, write_file,
 }
-
-const desk = "ann\tdesk\tsip:a\t5\t0\t2030-01-01T13:00:00.000Z"
-
-test "a binding is only replaced by a higher sequence number" with scenarios {
-  with_desk_phone(() => {
-    expect run_command("register ann desk sip:b --sequence 5")
-      == prints("stale: the stored sequence number is 5\n", 1)
-    expect run_command("lookup ann") == prints("{desk}\n")
-
-    expect run_command("register ann desk sip:b --sequence 6 --weight 3 --ttl 90s")
-      == prints("accepted\n")
-    expect run_command("lookup ann") == prints("ann\tdesk\tsip:b\t6\t3\t2030-01-01T12:01:30.000Z\n")
-  })
-}
-
-test "an unfamiliar device is challenged" with scenarios {
-  with_desk_phone(() => {
-    expect run_command("register ann soft sip:s --sequence 1") == prints("challenge 2: open\n", 3)
-    expect run_command("register ann soft sip:s --sequence 2 --answer reject")
-      == prints("challenge 3: rejected\n", 1)
-    expect run_command("list") == prints("{desk}\tlive\n")
-  })
-}
+import ./helpers { complains, desk, noon, prints, set_clock, with_desk_phone }
 
 test "a rebooted handset counts from 1 again once it's confirmed" with scenarios {
   with_desk_phone(() => {
@@ -77,83 +44,6 @@ test "--reboot doesn't answer for an unfamiliar device" with scenarios {
     expect run_command(
       "register ann soft sip:s --call-id s1 --sequence 1 --reboot {each("confirm", "reject")}"
     ) == prints("challenge 2: open\n", 3)
-  })
-}
-
-test "an expired binding is listed, but not looked up" with scenarios {
-  with_desk_phone(() => {
-    set_clock(noon + 1h)
-    expect run_command("lookup ann") == prints("")
-    expect run_command("list") == prints("{desk}\texpired\n")
-  })
-}
-
-test "a challenge waits for its answer, and keeps its verdict" with scenarios {
-  with_desk_phone(() => {
-    for sequence in 1..=3 {
-      expect run_command("register ann soft sip:s{sequence} --sequence {sequence}").exit_code == 3
-    }
-
-    for _ in 0..2 {
-      expect run_command("confirm 3") == prints("challenge 3: confirmed\n")
-      expect run_command("reject 3") == prints("challenge 3: confirmed\n", 1)
-      expect run_command("confirm 2") == prints("challenge 2: rejected (stale)\n", 1)
-      expect run_command("reject 4") == prints("challenge 4: rejected\n")
-      expect run_command("confirm 4") == prints("challenge 4: rejected\n", 1)
-    }
-
-    expect run_command("confirm 5") == complains("there's no challenge 5", 2)
-    expect run_command("lookup ann")
-      == prints("ann\tsoft\tsip:s2\t2\t0\t2030-01-01T13:00:00.000Z\n{desk}\n")
-  })
-}
-
-test "a challenge that's been shown as timed out stays rejected" with scenarios {
-  with_desk_phone(() => {
-    _ = run_command("register bob desk sip:b --sequence 1 --ttl 1m")
-    earlier_cells = "1\t{desk}\tconfirmed\n2\tbob\tdesk\tsip:b\t1\t0\t2030-01-01T12:01:00.000Z"
-    expect run_command("challenges") == prints("{earlier_cells}\topen\n")
-
-    set_clock(noon + 1m)
-    expect run_command("challenges") == prints("{earlier_cells}\trejected (timed out)\n")
-
-    set_clock(noon)
-    expect run_command("confirm 2") == prints("challenge 2: rejected (timed out)\n", 1)
-  })
-}
-
-test "challenges --open leaves out those that have ended, and saves what timed out" with scenarios {
-  with_desk_phone(() => {
-    _ = run_command("register bob desk sip:b --sequence 1 --ttl 1m")
-    _ = run_command("register bob soft sip:s --sequence 1")
-    set_clock(noon + 1m)
-    expect run_command("challenges --open")
-      == prints("3\tbob\tsoft\tsip:s\t1\t0\t2030-01-01T13:00:00.000Z\topen\n")
-
-    set_clock(noon)
-    expect run_command("confirm 2") == prints("challenge 2: rejected (timed out)\n", 1)
-  })
-}
-
-test "expire by itself only clears out what has run out of time" with scenarios {
-  with_desk_phone(() => {
-    _ = run_command("register bob desk sip:b --sequence 1")
-    expect run_command("expire") == prints("")
-
-    set_clock(noon + 1h)
-    expect run_command("expire") == prints("{desk}\tremoved\nchallenge 2: rejected (timed out)\n")
-    expect run_command("list") == prints("")
-  })
-}
-
-test "expire removes a person's or a device's live binding for good" with scenarios {
-  with_desk_phone(() => {
-    expect run_command("expire bob") == prints("")
-    expect run_command("expire ann soft") == prints("")
-    expect run_command(each("expire ann", "expire ann desk")) == prints("{desk}\tremoved\n")
-
-    expect run_command("register ann desk sip:a --sequence 5").exit_code == 1
-    expect run_command("lookup ann") == prints("")
   })
 }
 
