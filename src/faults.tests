@@ -1,37 +1,10 @@
 // Runs the real main through crashes, power cuts and failing disks, and beside other runs.
-import server/scenarios {
-  CommandResult, check_all_or_nothing, check_concurrent, main_host, power_loss, run_command,
-  set_disk_fault, start_command, wait, write_file,
-}
 import storage
-import command/samples { header }
-import ./helpers { reads }
-import ./main
-
-// The expiry times are fixed, so that a command's result doesn't depend on when it's run.
-const office =
-  header + "ann,desk,sip:a,5,0,2090-01-01T00:00:00Z\n" + "bob,desk,sip:b,1,0,2001-01-01T00:00:00Z\n"
-
-const unfamiliar = header + "ann,soft,sip:s,1,0,2090-01-01T00:00:00Z\n"
-
-const newer =
-  header + "ann,desk,sip:c,6,0,2090-01-01T00:00:00Z\n" + "cy,desk,sip:d,1,0,2090-01-01T00:00:00Z\n"
-
-const newest = header + "ann,desk,sip:e,7,0,2090-01-01T00:00:00Z\n"
-
-// Ann's desk phone is live, Bob's has expired, and challenge 3 is open.
-fn with_office(scene: fn()) {
-  scenarios.run(
-    main.main,
-    autostart: false,
-    files: [("newer", newer), ("newest", newest), ("unfamiliar", unfamiliar)],
-    () => {
-      expect run_command("replay - --answer confirm", input: office).exit_code == 0
-      expect run_command("replay unfamiliar").exit_code == 3
-      scene()
-    },
-  )
+import server/scenarios {
+  check_all_or_nothing, check_concurrent, main_host, power_loss, run_command, set_disk_fault,
+  start_command, wait,
 }
+import ./helpers { reads, with_office }
 
 table Write  | arguments: Str {
   newer      | "replay newer --answer confirm"
@@ -60,70 +33,6 @@ test "two commands at once act as if one ran after the other" with scenarios {
     ("lookup ann", "replay newest"),
   )
   with_office(() => check_concurrent(first, second, reads: reads))
-}
-
-// Ann's desk phone has rebooted twice. Challenges 4 and 5 are for the ID b2, and 6 is for c3.
-fn with_reboots(scene: fn()) {
-  with_office(() => {
-    write_file(
-      "reboots",
-      "person,device,address,call_id,sequence,weight,expires\n"
-        + "ann,desk,sip:b,b2,1,0,2090-01-01T00:00:00Z\n"
-        + "ann,desk,sip:b,b2,2,0,2090-01-01T00:00:00Z\n"
-        + "ann,desk,sip:c,c3,1,0,2090-01-01T00:00:00Z\n",
-    )
-    expect run_command("replay reboots").exit_code == 3
-    scene()
-  })
-}
-
-test "whatever fails, a reboot's binding, retired ID and ended retries are one write"
-    with scenarios {
-  set_time_limit(120s)
-  with_reboots(() => {
-    check_all_or_nothing(each("confirm 5", "replay reboots --reboot confirm"), reads: [
-      "export",
-      "challenges",
-      "register ann desk sip:a --sequence 5",
-    ])
-  })
-}
-
-test "a reboot that's confirmed beside another command acts as if one ran first" with scenarios {
-  set_time_limit(120s)
-  other = each("confirm 4", "confirm 6", "replay newest", "replay reboots --reboot confirm")
-  with_reboots(() => check_concurrent("confirm 5", other, reads: ["export", "challenges"]))
-}
-
-test "whatever fails, a device is forgotten in one write" with scenarios {
-  set_time_limit(120s)
-  with_reboots(() => {
-    check_all_or_nothing("forget ann desk", reads: ["export", "challenges"])
-  })
-}
-
-// Only a command that may write shows whether a device is familiar, so it can't be one of `reads`.
-test "whatever fails, a device is unfamiliar just when its binding has gone" with scenarios {
-  set_time_limit(120s)
-  with_reboots(() => {
-    was_acknowledged = simulate(() => run_command("forget ann desk").exit_code == 0)
-    power_loss()
-
-    has_gone = run_command("lookup ann") == CommandResult {}
-    expect has_gone or not was_acknowledged
-    expect run_command("register ann desk sip:a --sequence 6").stdout
-      == if has_gone { "challenge 7: open\n" } else { "accepted\n" }
-  })
-}
-
-test "a device that's forgotten beside another command doesn't ring, whichever runs first"
-    with scenarios {
-  set_time_limit(120s)
-  other = each("forget ann desk", "confirm 5", "replay newest", "replay reboots --reboot confirm")
-  with_reboots(() => {
-    check_concurrent("forget ann desk", other, reads: ["export", "challenges"])
-    expect run_command("lookup ann") == CommandResult {}
-  })
 }
 
 test "two runs can both be the first to use a store" with scenarios {

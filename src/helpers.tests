@@ -1,5 +1,6 @@
 // What the tests of the whole program share. They run the real main on a simulated machine.
-import server/scenarios { CommandResult, checkpoint, move_clock, run_command }
+import command/samples { header }
+import server/scenarios { CommandResult, checkpoint, move_clock, run_command, write_file }
 import ./main
 
 // With this fixed expiry time, a command's result doesn't depend on when it's run.
@@ -36,3 +37,39 @@ pub fn with_desk_phone(scene: fn()) {
 
 // That binding, as a command prints it.
 pub const desk = "ann\tdesk\tsip:a\t5\t0\t2030-01-01T13:00:00.000Z"
+
+const office = "{header}ann,desk,sip:a,5,0,{far}\nbob,desk,sip:b,1,0,2001-01-01T00:00:00Z\n"
+const unfamiliar = "{header}ann,soft,sip:s,1,0,{far}\n"
+const newer = "{header}ann,desk,sip:c,6,0,{far}\ncy,desk,sip:d,1,0,{far}\n"
+const newest = "{header}ann,desk,sip:e,7,0,{far}\n"
+
+// Runs a scene on a machine where Ann's desk phone is live, Bob's has expired, and challenge 3 is
+// open. The files newer, newest and unfamiliar are batches to replay.
+pub fn with_office(scene: fn()) {
+  scenarios.run(
+    main.main,
+    autostart: false,
+    files: [("newer", newer), ("newest", newest), ("unfamiliar", unfamiliar)],
+    () => {
+      expect run_command("replay - --answer confirm", input: office).exit_code == 0
+      expect run_command("replay unfamiliar").exit_code == 3
+      scene()
+    },
+  )
+}
+
+// The same office, after Ann's desk phone has rebooted twice. Challenges 4 and 5 are for the ID b2,
+// and 6 is for c3.
+pub fn with_reboots(scene: fn()) {
+  with_office(() => {
+    write_file(
+      "reboots",
+      "person,device,address,call_id,sequence,weight,expires\n"
+        + "ann,desk,sip:b,b2,1,0,{far}\n"
+        + "ann,desk,sip:b,b2,2,0,{far}\n"
+        + "ann,desk,sip:c,c3,1,0,{far}\n",
+    )
+    expect run_command("replay reboots").exit_code == 3
+    scene()
+  })
+}

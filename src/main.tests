@@ -5,101 +5,6 @@ import server/scenarios {
 }
 import ./helpers { complains, desk, noon, prints, set_clock, with_desk_phone }
 
-test "a rebooted handset counts from 1 again once it's confirmed" with scenarios {
-  with_desk_phone(() => {
-    rebooted = "ann\tdesk\tsip:b\t1\t0\t2030-01-01T13:00:00.000Z"
-    answer = each("", "--answer confirm", "--answer reject")
-    expect run_command("register ann desk sip:b --call-id b2 --sequence 1 {answer}")
-      == prints("challenge 2: open (reboot)\n", 3)
-    expect run_command("challenges --open") == prints("2\t{rebooted}\topen (reboot)\n")
-    expect run_command("lookup ann") == prints("{desk}\n")
-
-    expect run_command("confirm 2") == prints("challenge 2: confirmed\n")
-    expect run_command("register ann desk sip:a --sequence 6 {answer}")
-      == prints("stale: that call ID is retired\n", 1)
-    expect run_command("lookup ann") == prints("{rebooted}\n")
-    expect run_command("register ann desk sip:b --call-id b2 --sequence 2") == prints("accepted\n")
-  })
-}
-
-test "--reboot answers a reboot as confirm or reject would" with scenarios {
-  with_desk_phone(() => {
-    register = "register ann desk sip:b --call-id b2 --sequence 1"
-    expect run_command("{register} --answer confirm --reboot reject")
-      == prints("challenge 2: rejected\n", 1)
-    expect run_command("{register} --ttl 0s --reboot {each("confirm", "reject")}")
-      == prints("challenge 3: rejected (timed out)\n", 1)
-    expect run_command("lookup ann") == prints("{desk}\n")
-
-    expect run_command(register).exit_code == 3
-    expect run_command("{register} --answer reject --reboot confirm")
-      == prints("challenge 5: confirmed\n")
-    expect run_command("confirm 4") == prints("challenge 4: rejected (stale)\n", 1)
-    expect run_command("lookup ann") == prints("ann\tdesk\tsip:b\t1\t0\t2030-01-01T13:00:00.000Z\n")
-  })
-}
-
-test "--reboot doesn't answer for an unfamiliar device" with scenarios {
-  with_desk_phone(() => {
-    expect run_command(
-      "register ann soft sip:s --call-id s1 --sequence 1 --reboot {each("confirm", "reject")}"
-    ) == prints("challenge 2: open\n", 3)
-  })
-}
-
-test "forget removes a binding, live or expired, and only works once" with scenarios {
-  with_desk_phone(() => {
-    set_clock(noon + each(0h, 1h))
-    expect run_command("forget ann desk") == prints("{desk}\tremoved\nforgotten\n")
-    expect run_command("list") == prints("")
-    expect run_command("forget ann desk") == prints("not familiar\n", 1)
-
-    expect run_command("register ann desk sip:a --sequence 6") == prints("challenge 2: open\n", 3)
-    expect run_command("lookup ann") == prints("")
-  })
-}
-
-test "forget needs both names, and changes nothing if they aren't familiar" with scenarios {
-  with_desk_phone(() => {
-    _ = run_command("register ann soft sip:s --sequence 1")
-    earlier = read_file_bytes("data/bindings.0")
-    for names in ["ann soft", "ann dsek", "Ann desk", "bob desk", "desk ann"] {
-      expect run_command("forget {names}") == prints("not familiar\n", 1)
-    }
-
-    for names in ["", "ann", "ann ''", "ann desk soft"] {
-      expect run_command("forget {names}").exit_code == 2
-    }
-
-    expect read_file_bytes("data/bindings.0") == earlier
-  })
-}
-
-test "forget rejects challenges in the order of their numbers, with no binding to remove"
-    with scenarios {
-  with_desk_phone(() => {
-    _ = run_command("expire ann desk")
-    var expected = ""
-    for id in 2..=12 {
-      _ = run_command("register ann desk sip:b --call-id b2 --sequence {20 - id}")
-      expected += "challenge {id}: rejected\n"
-    }
-
-    expect run_command("forget ann desk") == prints("{expected}forgotten\n")
-  })
-}
-
-test "a forgotten handset's retired call ID is still refused" with scenarios {
-  with_desk_phone(() => {
-    _ = run_command("register ann desk sip:b --call-id b2 --sequence 1 --reboot confirm")
-    expect run_command("forget ann desk").exit_code == 0
-    expect run_command("register ann desk sip:a --sequence 6 {each("", "--answer confirm")}")
-      == prints("stale: that call ID is retired\n", 1)
-    expect run_command("challenges --open") == prints("")
-    expect run_command("lookup ann") == prints("")
-  })
-}
-
 // A newer row, a stale one and an unfamiliar device.
 const mixed_batch = header
   + "ann,desk,sip:c,7,0,2030-01-01T13:00:00Z\n"

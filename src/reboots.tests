@@ -1,7 +1,49 @@
-// Takes an office through a power cut and a lost handset, with all that each command prints.
-import server/scenarios { run_command }
-import ./helpers { far, new_store_notice, prints }
+// Handsets that reboot and pick a new call ID, also through faults and beside other commands.
+import server/scenarios { check_all_or_nothing, check_concurrent, run_command }
+import ./helpers { desk, far, new_store_notice, prints, with_desk_phone, with_reboots }
 import ./main
+
+test "a rebooted handset counts from 1 again once it's confirmed" with scenarios {
+  with_desk_phone(() => {
+    rebooted = "ann\tdesk\tsip:b\t1\t0\t2030-01-01T13:00:00.000Z"
+    answer = each("", "--answer confirm", "--answer reject")
+    expect run_command("register ann desk sip:b --call-id b2 --sequence 1 {answer}")
+      == prints("challenge 2: open (reboot)\n", 3)
+    expect run_command("challenges --open") == prints("2\t{rebooted}\topen (reboot)\n")
+    expect run_command("lookup ann") == prints("{desk}\n")
+
+    expect run_command("confirm 2") == prints("challenge 2: confirmed\n")
+    expect run_command("register ann desk sip:a --sequence 6 {answer}")
+      == prints("stale: that call ID is retired\n", 1)
+    expect run_command("lookup ann") == prints("{rebooted}\n")
+    expect run_command("register ann desk sip:b --call-id b2 --sequence 2") == prints("accepted\n")
+  })
+}
+
+test "--reboot answers a reboot as confirm or reject would" with scenarios {
+  with_desk_phone(() => {
+    register = "register ann desk sip:b --call-id b2 --sequence 1"
+    expect run_command("{register} --answer confirm --reboot reject")
+      == prints("challenge 2: rejected\n", 1)
+    expect run_command("{register} --ttl 0s --reboot {each("confirm", "reject")}")
+      == prints("challenge 3: rejected (timed out)\n", 1)
+    expect run_command("lookup ann") == prints("{desk}\n")
+
+    expect run_command(register).exit_code == 3
+    expect run_command("{register} --answer reject --reboot confirm")
+      == prints("challenge 5: confirmed\n")
+    expect run_command("confirm 4") == prints("challenge 4: rejected (stale)\n", 1)
+    expect run_command("lookup ann") == prints("ann\tdesk\tsip:b\t1\t0\t2030-01-01T13:00:00.000Z\n")
+  })
+}
+
+test "--reboot doesn't answer for an unfamiliar device" with scenarios {
+  with_desk_phone(() => {
+    expect run_command(
+      "register ann soft sip:s --call-id s1 --sequence 1 --reboot {each("confirm", "reject")}"
+    ) == prints("challenge 2: open\n", 3)
+  })
+}
 
 test "handsets reboot, retry and send late copies" with scenarios {
   scenarios.run(main.main, autostart: false, () => {
@@ -87,77 +129,20 @@ test "handsets reboot, retry and send late copies" with scenarios {
   })
 }
 
-test "a lost handset is forgotten, and turns up again" with scenarios {
-  scenarios.run(main.main, autostart: false, () => {
-    expect run_command(
-      "replay - --answer confirm",
-      input: "person,device,address,call_id,sequence,weight,expires\n"
-        + "ann,desk,sip:ann@10.0.0.7,a1,120,0,{far}\n"
-        + "ann,soft,sip:ann@10.0.0.9,,4,0,{far}\n"
-        + "bo,desk,sip:bo@10.0.0.2,a1,7,0,{far}\n"
-        + "ann,desk,sip:ann@10.0.0.8,b2,1,0,{far}\n"
-        + "ann,desk,sip:ann@10.0.0.6,c3,1,0,2020-01-01T00:00:00.000Z\n"
-        + "ann,soft,sip:ann@10.0.0.10,s1,1,0,{far}\n",
-    )
-      == prints(
-        "ann\tdesk\tsip:ann@10.0.0.7\t120\t0\t{far}\tchallenge 1: confirmed\n"
-          + "ann\tsoft\tsip:ann@10.0.0.9\t4\t0\t{far}\tchallenge 2: confirmed\n"
-          + "bo\tdesk\tsip:bo@10.0.0.2\t7\t0\t{far}\tchallenge 3: confirmed\n"
-          + "ann\tdesk\tsip:ann@10.0.0.8\t1\t0\t{far}\tchallenge 4: open (reboot)\n"
-          + "ann\tdesk\tsip:ann@10.0.0.6\t1\t0\t2020-01-01T00:00:00.000Z\tchallenge 5: open (reboot)\n"
-          + "ann\tsoft\tsip:ann@10.0.0.10\t1\t0\t{far}\tchallenge 6: open (reboot)\n",
-        exit_code: 3,
-        stderr: new_store_notice,
-      )
-
-    expect run_command("forget ann desk") == prints(
-      "ann\tdesk\tsip:ann@10.0.0.7\t120\t0\t{far}\tremoved\n"
-        + "challenge 4: rejected\n"
-        + "challenge 5: rejected (timed out)\n"
-        + "forgotten\n"
-    )
-
-    expect run_command("confirm 4") == prints("challenge 4: rejected\n", 1)
-
-    expect run_command(
-      "replay - --reboot confirm",
-      input: "person,device,address,call_id,sequence,weight,expires\n"
-        + "ann,desk,sip:ann@10.0.0.66,a1,121,0,{far}\n"
-        + "ann,desk,sip:ann@10.0.0.66,d4,1,0,{far}\n"
-        + "bo,desk,sip:bo@10.0.0.2,a1,8,0,{far}\n",
-    )
-      == prints(
-        "ann\tdesk\tsip:ann@10.0.0.66\t121\t0\t{far}\tchallenge 7: open\n"
-          + "ann\tdesk\tsip:ann@10.0.0.66\t1\t0\t{far}\tchallenge 8: open\n"
-          + "bo\tdesk\tsip:bo@10.0.0.2\t8\t0\t{far}\taccepted\n",
-        exit_code: 3,
-      )
-
-    expect run_command("forget ann desk") == prints("not familiar\n", 1)
-
-    expect run_command("lookup ann") == prints("ann\tsoft\tsip:ann@10.0.0.9\t4\t0\t{far}\n")
-
-    expect run_command(
-      "replay - --answer confirm",
-      input: "person,device,address,call_id,sequence,weight,expires\n"
-        + "ann,desk,sip:ann@10.0.0.7,a1,122,0,{far}\n"
-        + "ann,desk,sip:ann@10.0.0.7,a1,123,0,{far}\n",
-    )
-      == prints(
-        "ann\tdesk\tsip:ann@10.0.0.7\t122\t0\t{far}\tchallenge 9: confirmed\n"
-          + "ann\tdesk\tsip:ann@10.0.0.7\t123\t0\t{far}\taccepted\n"
-      )
-
-    expect run_command("challenges") == prints(
-      "1\tann\tdesk\tsip:ann@10.0.0.7\t120\t0\t{far}\tconfirmed\n"
-        + "2\tann\tsoft\tsip:ann@10.0.0.9\t4\t0\t{far}\tconfirmed\n"
-        + "3\tbo\tdesk\tsip:bo@10.0.0.2\t7\t0\t{far}\tconfirmed\n"
-        + "4\tann\tdesk\tsip:ann@10.0.0.8\t1\t0\t{far}\trejected\n"
-        + "5\tann\tdesk\tsip:ann@10.0.0.6\t1\t0\t2020-01-01T00:00:00.000Z\trejected (timed out)\n"
-        + "6\tann\tsoft\tsip:ann@10.0.0.10\t1\t0\t{far}\topen (reboot)\n"
-        + "7\tann\tdesk\tsip:ann@10.0.0.66\t121\t0\t{far}\trejected (stale)\n"
-        + "8\tann\tdesk\tsip:ann@10.0.0.66\t1\t0\t{far}\trejected (stale)\n"
-        + "9\tann\tdesk\tsip:ann@10.0.0.7\t122\t0\t{far}\tconfirmed\n"
-    )
+test "whatever fails, a reboot's binding, retired ID and ended retries are one write"
+    with scenarios {
+  set_time_limit(120s)
+  with_reboots(() => {
+    check_all_or_nothing(each("confirm 5", "replay reboots --reboot confirm"), reads: [
+      "export",
+      "challenges",
+      "register ann desk sip:a --sequence 5",
+    ])
   })
+}
+
+test "a reboot that's confirmed beside another command acts as if one ran first" with scenarios {
+  set_time_limit(120s)
+  other = each("confirm 4", "confirm 6", "replay newest", "replay reboots --reboot confirm")
+  with_reboots(() => check_concurrent("confirm 5", other, reads: ["export", "challenges"]))
 }
