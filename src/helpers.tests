@@ -1,6 +1,8 @@
 // What the tests of the whole program share. They run the real main on a simulated machine.
 import command/samples { header }
-import server/scenarios { CommandResult, checkpoint, move_clock, run_command, write_file }
+import server/scenarios {
+  CommandResult, checkpoint, move_clock, read_file_bytes, run_command, write_file,
+}
 import ./main
 
 // With this fixed expiry time, a command's result doesn't depend on when it's run.
@@ -72,4 +74,29 @@ pub fn with_reboots(scene: fn()) {
     expect run_command("replay reboots").exit_code == 3
     scene()
   })
+}
+
+// For `with_desk_phone`, this has a newer row, a stale one and an unfamiliar device.
+pub const mixed_batch = header
+  + "ann,desk,sip:c,7,0,2030-01-01T13:00:00Z\n"
+  + "ann,desk,sip:b,6,0,2030-01-01T13:00:00Z\n"
+  + "ann,soft,sip:s,1,0,2030-01-01T13:00:00Z\n"
+
+// The last of these reads a batch from standard input.
+pub const every_command: List<Text> = [
+  "lookup ann",
+  "list",
+  "export",
+  "challenges",
+  "expire",
+  "expire ann",
+  "forget ann desk",
+  "confirm 1",
+  "reject 1",
+  "register ann desk sip:old --sequence 1 --answer confirm",
+  "replay - --answer confirm",
+]
+
+pub fn store_files() -> List<List<u8>?> {
+  ["0", "1", "count"].map(suffix => read_file_bytes("data/bindings.{suffix}"))
 }

@@ -1,0 +1,117 @@
+// Replaying and exporting batches. src/command/batch.tests has more on how they're read.
+import command/samples { header }
+import server/scenarios { main_host, run_command, write_file }
+import ./helpers { complains, desk, mixed_batch, prints, store_files, with_desk_phone }
+
+test "each row of a batch follows the same rules as a registration" with scenarios {
+  with_desk_phone(() => {
+    write_file("batch.csv", mixed_batch)
+    newer = "ann\tdesk\tsip:c\t7\t0\t2030-01-01T13:00:00.000Z"
+    expect run_command("replay batch.csv") == prints(
+      "{newer}\taccepted\n"
+        + "ann\tdesk\tsip:b\t6\t0\t2030-01-01T13:00:00.000Z\tstale: the stored sequence number is 7\n"
+        + "ann\tsoft\tsip:s\t1\t0\t2030-01-01T13:00:00.000Z\tchallenge 2: open\n",
+      3,
+    )
+    expect run_command("lookup ann") == prints("{newer}\n")
+  })
+}
+
+test "one bad row refuses the whole batch" with scenarios {
+  with_desk_phone(() => {
+    expect run_command("replay -", input: "{mixed_batch}ann,desk\n").exit_code == 2
+    expect run_command("replay missing.csv") == complains("missing.csv: no such file or folder", 2)
+    expect run_command("list") == prints("{desk}\tlive\n")
+  })
+}
+
+// The batch has to leave the store as it is, and not create a new one.
+fn expect_refused(rows: [u8], complaint: Str) {
+  earlier = store_files()
+  for folder in ["data", "new"] {
+    ran = run_command("--store {folder} replay - --answer confirm --reboot confirm", input: rows)
+    expect ran.exit_code == 2 and ran.stdout == "" and ran.stderr.contains(complaint)
+  }
+
+  expect store_files() == earlier
+  expect not main_host().edit_disk((edit disk) => disk.is_folder("new"))
+}
+
+test "a misspelt heading doesn't bring back a retired call ID" with scenarios {
+  with_desk_phone(() => {
+    for id in ["a1", "b2"] {
+      _ = run_command("register ann desk sip:{id} --call-id {id} --sequence 1 --reboot confirm")
+    }
+
+    heading = each("call-id", "Call_ID", " call_id", "call_id ", "")
+    row = each("ann,desk,sip:a1,a1,120,0,2090-01-01T00:00:00.000Z\n", "")
+    expect_refused(
+      "person,device,address,{heading},sequence,weight,expires\n{row}",
+      "\"{heading}\"",
+    )
+    expect run_command("register ann desk sip:b2 --call-id b2 --sequence 2") == prints("accepted\n")
+  })
+}
+
+test "a batch can't have a column to spare" with scenarios {
+  with_desk_phone(
+    () => expect_refused(
+      "person,device,address,sequence,weight,expires,call_id,notes\n"
+        + "bo,desk,sip:bo@10.0.0.2,1,0,2090-01-01T00:00:00.000Z,b1,reception\n",
+      "notes",
+    )
+  )
+}
+
+test "a batch that's cut short in a call ID isn't taken for a reboot" with scenarios {
+  with_desk_phone(() => {
+    _ = run_command("register ann desk sip:b --call-id abcd1234 --sequence 1 --reboot confirm")
+    ending = each("\n", "\r\n")
+    cut = "person,device,address,sequence,weight,expires,call_id{ending}"
+      + "ann,desk,sip:c,2,0,2090-01-01T00:00:00.000Z,abcd"
+    expect_refused(cut, "may have been cut short, and has to end with a line ending")
+
+    expect run_command("replay - --reboot confirm", input: "{cut}1234{ending}")
+      == prints("ann\tdesk\tsip:c\t2\t0\t2090-01-01T00:00:00.000Z\taccepted\n")
+  })
+}
+
+test "half an address isn't saved, even if the cut is inside a character" with scenarios {
+  with_desk_phone(() => {
+    whole = "person,device,sequence,weight,expires,address\n"
+      + "ann,desk,6,0,2090-01-01T00:00:00.000Z,sip:zoë\r\n"
+    expect_refused(whole.bytes[..whole.size - each(1..=4)], "cut short")
+  })
+}
+
+test "an export replayed into a new store rings in the same order" with scenarios {
+  with_desk_phone(() => {
+    _ = run_command("register ann soft sip:s --sequence 1 --answer confirm")
+    _ = run_command("register ann desk sip:b --sequence 6")
+    exported = run_command("export").stdout
+    expect exported
+      == header
+        + "ann,soft,sip:s,1,0,2030-01-01T13:00:00.000Z\n"
+        + "ann,desk,sip:b,6,0,2030-01-01T13:00:00.000Z\n"
+
+    expect run_command("--store new replay - --answer confirm", input: exported).exit_code == 0
+    expect run_command("--store new lookup ann") == run_command("lookup ann")
+  })
+}
+
+test "an export only has a call_id column while one of its bindings has an ID" with scenarios {
+  with_desk_phone(() => {
+    _ = run_command("register bob desk sip:b --call-id b1 --sequence 1 --answer confirm")
+    exported = run_command("export").stdout
+    expect exported
+      == "person,device,address,call_id,sequence,weight,expires\n"
+        + "ann,desk,sip:a,,5,0,2030-01-01T13:00:00.000Z\n"
+        + "bob,desk,sip:b,b1,1,0,2030-01-01T13:00:00.000Z\n"
+
+    expect run_command("--store new replay - --answer confirm", input: exported).exit_code == 0
+    expect run_command("--store new export") == prints(exported)
+
+    _ = run_command("expire bob")
+    expect run_command("export") == prints("{header}ann,desk,sip:a,5,0,2030-01-01T13:00:00.000Z\n")
+  })
+}
