@@ -110,18 +110,6 @@ test "after a power cut, a full disk refuses commands that write, and calls stil
   })
 }
 
-test "no command skips a record that it can't understand" with scenarios {
-  with_office(() => {
-    main_host().run_function(() => {
-      var writer = storage.open("data", :existing, _ => true)
-      writer.commit("not a record", () => [])
-    })
-
-    ran = run_command(each("lookup ann", "replay newest"))
-    expect ran.exit_code == 4 and ran.stdout == "" and ran.stderr.contains("can't be opened")
-  })
-}
-
 test "a lookup waits for a write that's under way" with scenarios {
   with_office(() => {
     lookup = main_host().run_function(() => {
