@@ -1,7 +1,10 @@
 // Replaying and exporting batches. src/command/batch.tests has more on how they're read.
 import command/samples { header }
 import server/scenarios { main_host, run_command, write_file }
-import ./helpers { complains, desk, mixed_batch, prints, store_files, with_desk_phone }
+import ./helpers {
+  complains, desk, far, mixed_batch, new_store_notice, prints, store_files, with_desk_phone,
+}
+import ./main
 
 test "each row of a batch follows the same rules as a registration" with scenarios {
   with_desk_phone(() => {
@@ -113,5 +116,72 @@ test "an export only has a call_id column while one of its bindings has an ID" w
 
     _ = run_command("expire bob")
     expect run_command("export") == prints("{header}ann,desk,sip:a,5,0,2030-01-01T13:00:00.000Z\n")
+  })
+}
+
+test "an office is set up from batches, and then looked up, listed and expired" with scenarios {
+  past = "2020-01-01T00:00:00.000Z"
+  scenarios.run(main.main, autostart: false, () => {
+    write_file(
+      "office.csv",
+      header
+        + "\"Lee, Bo\",desk,sip:bo@10.0.0.2,1,0,{far}\n"
+        + "ann,desk,sip:ann@10.0.0.7,1,0,{far}\n"
+        + "ann,soft,sip:ann@10.0.0.9,4,5,{far}\n"
+        + "ann,home,sip:ann@10.0.1.3,1,0,{far}\n"
+        + "ann,old,sip:ann@10.0.0.4,8,9,{past}\n"
+        + "ann,pager,sip:ann@10.0.0.5,1,-1,{far}\n"
+        + "ann,desk,sip:ann@10.0.0.8,2,0,{far}\n",
+    )
+
+    expect run_command("replay office.csv --answer confirm") == prints(
+      "Lee, Bo\tdesk\tsip:bo@10.0.0.2\t1\t0\t{far}\tchallenge 1: confirmed\n"
+        + "ann\tdesk\tsip:ann@10.0.0.7\t1\t0\t{far}\tchallenge 2: confirmed\n"
+        + "ann\tsoft\tsip:ann@10.0.0.9\t4\t5\t{far}\tchallenge 3: confirmed\n"
+        + "ann\thome\tsip:ann@10.0.1.3\t1\t0\t{far}\tchallenge 4: confirmed\n"
+        + "ann\told\tsip:ann@10.0.0.4\t8\t9\t{past}\tchallenge 5: confirmed\n"
+        + "ann\tpager\tsip:ann@10.0.0.5\t1\t-1\t{far}\tchallenge 6: confirmed\n"
+        + "ann\tdesk\tsip:ann@10.0.0.8\t2\t0\t{far}\taccepted\n",
+      stderr: new_store_notice,
+    )
+
+    expect run_command("lookup ann") == prints(
+      "ann\tsoft\tsip:ann@10.0.0.9\t4\t5\t{far}\n"
+        + "ann\tdesk\tsip:ann@10.0.0.8\t2\t0\t{far}\n"
+        + "ann\thome\tsip:ann@10.0.1.3\t1\t0\t{far}\n"
+        + "ann\tpager\tsip:ann@10.0.0.5\t1\t-1\t{far}\n"
+    )
+
+    expect run_command(
+      "replay -",
+      input: header
+        + "cy,desk,sip:cy@10.0.0.3,1,0,{far}\n"
+        + "cy,soft,sip:cy@10.0.0.6,1,0,{past}\n",
+    )
+      == prints(
+        "cy\tdesk\tsip:cy@10.0.0.3\t1\t0\t{far}\tchallenge 7: open\n"
+          + "cy\tsoft\tsip:cy@10.0.0.6\t1\t0\t{past}\tchallenge 8: open\n",
+        exit_code: 3,
+      )
+
+    expect run_command("reject 7") == prints("challenge 7: rejected\n")
+
+    expect run_command("expire ann soft")
+      == prints("ann\tsoft\tsip:ann@10.0.0.9\t4\t5\t{far}\tremoved\n")
+
+    expect run_command("register ann soft sip:ann@10.0.0.9 --sequence 4 --answer confirm")
+      == prints("stale: the stored sequence number is 4\n", 1)
+
+    expect run_command("list") == prints(
+      "Lee, Bo\tdesk\tsip:bo@10.0.0.2\t1\t0\t{far}\tlive\n"
+        + "ann\tdesk\tsip:ann@10.0.0.8\t2\t0\t{far}\tlive\n"
+        + "ann\thome\tsip:ann@10.0.1.3\t1\t0\t{far}\tlive\n"
+        + "ann\told\tsip:ann@10.0.0.4\t8\t9\t{past}\texpired\n"
+        + "ann\tpager\tsip:ann@10.0.0.5\t1\t-1\t{far}\tlive\n"
+    )
+
+    expect run_command("expire") == prints(
+      "ann\told\tsip:ann@10.0.0.4\t8\t9\t{past}\tremoved\n" + "challenge 8: rejected (timed out)\n"
+    )
   })
 }
