@@ -25,6 +25,20 @@ pub type Failure =
   | not_saved(reason: Text)
   | maybe_saved(reason: Text)  // The disk failed, and the record may be in the log.
 
+// Every refusal of a damaged store gives this advice. Some of the log's own messages already do.
+fn damaged(problem: Str) -> Failure {
+  advice = "restore a backup"
+  :unreadable(if problem.contains(advice) { problem } else { "{problem}; {advice}" })
+}
+
+fn log_failure(e: error.Error) -> Failure {
+  if e.cause is :damaged {
+    damaged(e.operator_message())
+  } else {
+    :unreadable(e.operator_message())
+  }
+}
+
 // Passes each record to `replay`, oldest first, which returns whether it could read it. This
 // writes nothing, so it works on a full disk.
 pub fn read(folder: Path, replay: fn([u8]) -> Bool) {
@@ -65,7 +79,7 @@ pub fn open(
     log_name,
     record => count_and_replay(edit writes, record, replay),
   ) catch e {
-    fail unreadable(e)
+    fail log_failure(e)
   }
 
   log.set_checkpoint_size(checkpoint_size)
@@ -114,11 +128,11 @@ fn put_snapshot(snapshot: [u8], put: fn([u8])) { put(snapshot) }
 fn read_log(folder: Path, counted: Int, replay: fn([u8]) -> Bool) {
   var writes = 0
   wal.read(folder, log_name, record => count_and_replay(edit writes, record, replay)) catch e {
-    fail unreadable(e)
+    fail log_failure(e)
   }
 
   if writes < counted {
-    fail Failure.unreadable("its log has only {writes} of {counted} writes; restore a backup")
+    fail damaged("its log has only {writes} of {counted} writes")
   }
 }
 
@@ -139,8 +153,7 @@ fn read_count(folder: Path) -> Int {
     fail Failure.unreadable(e.unquoted())
   }
 
-  contents.strip_suffix("\n")?.parse_digits(10)
-    else fail Failure.unreadable("{count_name} is damaged; restore a backup")
+  contents.strip_suffix("\n")?.parse_digits(10) else fail damaged("{count_name} is damaged")
 }
 
 fn save_count(folder: Path, writes: Int) { io.save("{folder}/{count_name}", "{writes}\n") }
@@ -190,23 +203,12 @@ fn has_log(folder: Path, counted: Int) -> Bool {
     // A crash in the very first write can leave empty files.
     (none | some(0), none | some(0)) if counted == 0 => false
     (some(_), some(_)) => true
-    (none, _) => fail lost_file(0)
-    (some(_), none) => fail lost_file(1)
+    (none, _) => fail damaged("{log_name}.0 is missing")
+    (some(_), none) => fail damaged("{log_name}.1 is missing")
   }
 }
 
 fn file_size(folder: Path, number: Int) -> Int? {
   stat = io.stat("{folder}/{log_name}.{number}") catch e { fail Failure.unreadable(e.unquoted()) }
   stat?.size
-}
-
-fn lost_file(number: Int) -> Failure {
-  :unreadable("{log_name}.{number} is missing; restore a backup")
-}
-
-// The log's own message only sometimes says what to do about damage.
-fn unreadable(e: error.Error) -> Failure {
-  message = e.operator_message()
-  needs_advice = e.cause is :damaged and not message.contains("restore a backup")
-  :unreadable(if needs_advice { "{message}; restore a backup" } else { message })
 }
