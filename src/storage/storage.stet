@@ -1,9 +1,8 @@
 // Keeps records in a folder, without knowing what they mean. A record is saved whole or not at all.
-// Runs that share a folder take turns, so none sees a record that's still being written.
-//
-// By itself, a log that has lost its end looks like one whose last write never finished. So the
-// number of writes is kept in a file beside it, and a log that has fewer is refused.
+// This file reads and writes the log. Its parts count the writes, and make runs take turns.
 pub module
+
+part count, turns
 
 import error
 import io
@@ -11,10 +10,6 @@ import tasks
 import server/wal
 
 const log_name = "bindings"
-const count_name = "bindings.count"
-
-// A checkpoint begins with a record of this and a number, which is how many writes it replaced.
-const count_prefix = "\u{0}earlier writes: "
 
 // A checkpoint is due once the log has grown by this many bytes, and by the size of the last one.
 pub const usual_checkpoint_size = 4 << 20
@@ -134,66 +129,6 @@ fn read_log(folder: Path, counted: Int, replay: fn([u8]) -> Bool) {
   if writes < counted {
     fail damaged("its log has only {writes} of {counted} writes")
   }
-}
-
-fn count_and_replay(edit writes: Int, record: [u8], replay: fn([u8]) -> Bool) -> Bool {
-  if record.strip_prefix(count_prefix) is some(digits) {
-    writes = digits.parse_digits(10) else return false
-    return true
-  }
-
-  writes += 1
-  replay(record)
-}
-
-// It's 0 if there's no such file, as in a store that hasn't finished a write.
-fn read_count(folder: Path) -> Int {
-  contents = io.read("{folder}/{count_name}") catch e {
-    if e.reason is :missing { return 0 }
-    fail Failure.unreadable(e.unquoted())
-  }
-
-  contents.strip_suffix("\n")?.parse_digits(10) else fail damaged("{count_name} is damaged")
-}
-
-fn save_count(folder: Path, writes: Int) { io.save("{folder}/{count_name}", "{writes}\n") }
-
-// A turn is a lock on the folder, which readers share. By itself, that would keep a writer out for
-// as long as readers overlapped. So a run holds a gate while it waits, and a writer that has the
-// gate only waits for the runs that were ahead of it.
-fn take_turn(folder: Path, shared: Bool) -> io.Lock {
-  loop {
-    gate = hold_gate(folder, shared) catch e { fail Failure.unreadable(e.unquoted()) }
-
-    // There's no gate until the first write, so a run that found none has to look again.
-    return io.lock("{folder}/", if gate is none { 0s } else { forever }, shared) catch e {
-      if e.reason is :busy and tasks.sleep(20ms) == :woke { continue }
-      fail if e.reason is :missing { Failure.no_store } else { Failure.unreadable(e.unquoted()) }
-    }
-  }
-}
-
-// The gate is a lock on byte 1 of a log file, so it needs nothing written, and ends if the run is
-// killed. The log locks byte 0 itself, and on some systems `File.lock` would clash with that.
-fn hold_gate(folder: Path, shared: Bool) -> io.File? {
-  file = open_to_lock("{folder}/{log_name}.0", shared) catch e {
-    if e.reason is :missing | :not_folder { return none }
-    fail e
-  }
-
-  loop {
-    match Disk.lock(file.handle, at: 1, count: 1, mode: if shared { :shared } else { :exclusive }) {
-      :done => return file
-      // A delay that grew would let newer runs overtake this one again and again.
-      :failed(:busy) => if tasks.sleep(2ms) != :woke { fail file.error(:busy) }
-      :failed(reason) => fail file.error(reason)
-    }
-  }
-}
-
-// Only an exclusive lock needs permission to write.
-fn open_to_lock(path: Path, shared: Bool) -> io.File {
-  if shared { io.open(path) } else { io.open_to_write(path, create: false, durable: false) }
 }
 
 // The log is two files. Fails if one has been lost, since it may have held the latest records, and
