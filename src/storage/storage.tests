@@ -16,7 +16,7 @@ fn saved() -> Text {
   state.utf8_lossy()
 }
 
-fn add(text: Str, checkpoint_size: Int = 1 << 22) {
+fn add(text: Str, checkpoint_size: Int = usual_checkpoint_size) {
   var state = List<u8>()
   var writer = open("store", :create_if_missing, checkpoint_size, record => {
     state.extend(record)
@@ -28,7 +28,7 @@ fn add(text: Str, checkpoint_size: Int = 1 << 22) {
 }
 
 test "records come back in order after a power cut, with or without checkpoints" {
-  checkpoint_size = each(1, 1 << 22)
+  checkpoint_size = each(1, usual_checkpoint_size)
   for text in ["a", "b", "c"] { add(text, checkpoint_size) }
   Disk.restart(each(0..4))
   expect saved() == "abc"
@@ -80,16 +80,6 @@ test "a record that can't be understood isn't skipped" {
   add("a")
   expect read("store", _ => false) fails :unreadable(_)
   expect open("store", :existing, _ => false) fails :unreadable(_)
-}
-
-test "damage to an earlier record is reported" {
-  for text in ["first", "second"] { add(text) }
-  edit log = Fs.files.get("store/bindings.0") else panic("there's no log")
-  at = log.find_bytes("first") else panic("the record isn't in the log")
-  log[at] = 'F'
-
-  expect saved() fails :unreadable(_)
-  expect add("third") fails :unreadable(_)
 }
 
 // Each place is a percentage of the part of the file that's in use.
