@@ -43,16 +43,6 @@ pub fn Registry.replay(edit self, record: [u8]) -> Bool {
   true
 }
 
-// Every method but `replay` leaves a registry that follows the one before it, and every registry
-// follows a new one.
-pub spec fn Registry.follows(self, earlier: Registry) -> Bool {
-  @bindings.last_revision >= earlier.bindings.last_revision
-    and @challenges.last_id >= earlier.challenges.last_id
-    and (every handset, _ in earlier.bindings.devices { @bindings.devices.has(handset) })
-    and (every call in earlier.bindings.retired { @bindings.retired.has(call) })
-    and (every id, _ in earlier.challenges.by_id { @challenges.by_id.has(id) })
-}
-
 // `replay` in the form that a claim can call. It's none if the record can't be read.
 pub fn Registry.after(self, record: [u8]) -> Registry? {
   var next = copy self

@@ -1,7 +1,8 @@
-// The binding rules: which registrations take effect, and how challenges end.
+// The binding rules: which registrations take effect, and how challenges end. The terms in their
+// claims are defined in specification.stet.
 pub module
 
-part records
+part records, specification
 
 import bytes { Bytes }
 import values {
@@ -23,182 +24,6 @@ pub type Registry { bindings: Bindings, challenges: Challenges }
   claim every method except [replay] { admits_only_confirmed(old self, self) }
 
 pub Registry is Equal
-
-// What holds across any series of those methods but `forget`, and so of all that another command
-// does.
-pub spec fn Registry.keeps_rules_since(self, earlier: Registry) -> Bool {
-  @follows(earlier)
-    and never_goes_back(earlier.bindings, @bindings)
-    and shuts_out_retired(earlier.bindings, @bindings)
-    and keeps_challenges(earlier.challenges, @challenges)
-    and every handset, device in @bindings.devices {
-      device.is_forgotten
-        or had_call_id(earlier.bindings, handset, device)
-        or any id, challenge in @challenges.by_id {
-          is_newly_confirmed(id, challenge, earlier.challenges)
-            and challenge.registration.handset == handset
-            and challenge.registration.call_id == device.call_id
-        }
-    }
-}
-
-// What every saved change has to be.
-pub spec fn Registry.may_follow(self, earlier: Registry) -> Bool {
-  @keeps_rules_since(earlier) or any handset: Handset { @only_forgot(handset, earlier) }
-}
-
-// The device was familiar. Now it isn't, and has no binding and no open challenge. No challenge has
-// been added or confirmed, and the retired IDs and all that's another device's are as they were.
-pub spec fn Registry.only_forgot(self, handset: Handset, earlier: Registry) -> Bool {
-  @follows(earlier)
-    and forgot_only(handset, earlier.bindings, @bindings)
-    and keeps_challenges(earlier.challenges, @challenges)
-    and spares_others(handset, earlier.challenges, @challenges)
-    and every id, challenge in @challenges.by_id {
-      earlier.challenges.by_id.has(id)
-        and not is_newly_confirmed(id, challenge, earlier.challenges)
-        and (challenge.verdict is not none or challenge.registration.handset != handset)
-    }
-}
-
-// However many changes are saved after a device is forgotten, it has no binding unless one of its
-// challenges has been confirmed that didn't yet exist then. `later` begins with the state that
-// forgetting left.
-pub proof fn forgotten_needs_new_challenge(handset: Handset, earlier: Registry, later: [Registry]) {
-  require later.size > 0 and later[0].only_forgot(handset, earlier)
-  require every i in 1..later.size { later[i].may_follow(later[i - 1]) }
-
-  claim keeps_challenges(later[0].challenges, later[later.size - 1].challenges)
-  claim later[later.size - 1].bindings.familiar(handset) is none
-    or has_confirmed_since(handset, later[0].challenges, later[later.size - 1].challenges)
-  claim every binding: Binding {
-    if binding.handset == handset and later[later.size - 1].bindings.holds(binding) {
-      has_confirmed_since(handset, later[0].challenges, later[later.size - 1].challenges)
-    }
-  }
-
-  if later.size > 1 {
-    forgotten_needs_new_challenge(handset, earlier, later[..later.size - 1])
-  }
-}
-
-spec fn has_confirmed_since(handset: Handset, was: Challenges, now: Challenges) -> Bool {
-  any id, challenge in now.by_id {
-    not was.by_id.has(id)
-      and challenge.registration.handset == handset
-      and challenge.verdict == :confirmed
-  }
-}
-
-// No device is forgotten. None gets another contact without a higher sequence number, unless its
-// call ID changes, and then the old one is retired.
-spec fn never_goes_back(was: Bindings, now: Bindings) -> Bool {
-  every handset, earlier in was.devices {
-    earlier.is_forgotten
-      or (now.familiar(handset) is some(device)
-        and if device.call_id == earlier.call_id {
-          device.sequence > earlier.sequence
-            or device == earlier
-            or (device.sequence == earlier.sequence and device.contact is none)
-        } else {
-          now.has_retired(handset, earlier.call_id) and not was.has_retired(handset, device.call_id)
-        })
-  }
-}
-
-// A retired call ID stays retired, and no binding is made under it.
-spec fn shuts_out_retired(was: Bindings, now: Bindings) -> Bool {
-  (every call in was.retired { now.retired.has(call) }) and every handset, device in now.devices {
-    not was.has_retired(handset, device.call_id)
-      or device.contact is none
-      or was.devices.get(handset) == device
-  }
-}
-
-// A binding stays exactly as it was, unless one with a higher sequence number or another call ID
-// replaces it.
-spec fn drops_no_binding(was: Bindings, now: Bindings) -> Bool {
-  every handset, earlier in was.devices {
-    earlier.is_forgotten
-      or (now.devices.get(handset) is some(device)
-        and (device == earlier
-          or ((device.sequence > earlier.sequence or device.call_id != earlier.call_id)
-            and device.contact is not none)))
-  }
-}
-
-// No challenge is lost or comes to be about another registration, and no verdict changes.
-spec fn keeps_challenges(was: Challenges, now: Challenges) -> Bool {
-  every id, earlier in was.by_id {
-    now.by_id.get(id) is some(challenge)
-      and challenge.registration == earlier.registration
-      and (earlier.verdict is none or challenge.verdict == earlier.verdict)
-  }
-}
-
-// A device only becomes familiar, or changes its call ID, with the very registration that was
-// confirmed.
-spec fn admits_only_confirmed(was: Registry, now: Registry) -> Bool {
-  every handset, device in now.bindings.devices {
-    device.is_forgotten
-      or had_call_id(was.bindings, handset, device)
-      or any id, challenge in now.challenges.by_id {
-        is_newly_confirmed(id, challenge, was.challenges)
-          and challenge.registration.handset == handset
-          and challenge.registration.call_id == device.call_id
-          and challenge.registration.sequence == device.sequence
-          and challenge.registration.contact == device.contact
-      }
-  }
-}
-
-spec fn had_call_id(was: Bindings, handset: Handset, device: Device) -> Bool {
-  was.familiar(handset) is some(earlier) and earlier.call_id == device.call_id
-}
-
-spec fn is_newly_confirmed(id: Int, challenge: Challenge, was: Challenges) -> Bool {
-  challenge.verdict == :confirmed
-    and not (was.by_id.get(id) is some(earlier) and earlier.verdict is not none)
-}
-
-// The registration is its device's binding, and the most recent of all. No other device has
-// changed.
-spec fn took_effect(registration: Registration, was: Bindings, now: Bindings) -> Bool {
-  retired_only(registration, was, now)
-    and now.familiar(registration.handset) is some(device)
-    and device.call_id == registration.call_id
-    and device.sequence == registration.sequence
-    and device.contact == registration.contact
-    and (every handset, other in now.devices {
-      handset == registration.handset or other.revision < device.revision
-    })
-    and every handset: Handset {
-      handset == registration.handset or now.devices.get(handset) == was.devices.get(handset)
-    }
-}
-
-// This challenge is stored. If it's confirmed, the ones that it supersedes have ended as stale. No
-// other has been added, changed or removed.
-spec fn stored_only(challenge: Challenge, was: Challenges, now: Challenges) -> Bool {
-  every id: Int {
-    now.by_id.get(id)
-      == if id == challenge.id {
-        challenge
-      } else if challenge.verdict == :confirmed {
-        was.by_id.get(id).map(other => after_confirming(challenge.registration, other))
-      } else {
-        was.by_id.get(id)
-      }
-  }
-}
-
-// Every challenge that had ended, or that's for another device, is as it was.
-spec fn spares_others(handset: Handset, was: Challenges, now: Challenges) -> Bool {
-  every id, earlier in was.by_id {
-    now.by_id.get(id) == earlier
-      or (earlier.verdict is none and earlier.registration.handset == handset)
-  }
-}
 
 pub fn Registry.new() -> Registry {
   Registry { bindings: Bindings.new(), challenges: Challenges.new() }
@@ -328,18 +153,6 @@ pub fn Registry.answer(edit self, id: Int, answer: Answer, now: Moment) -> Chall
   }
 
   @challenges.settle(take ticket, verdict)
-}
-
-// How an open challenge has to end when it gets this answer.
-spec fn due_verdict(
-  bindings: Bindings,
-  asked: Registration,
-  answer: Answer,
-  now: Moment,
-) -> Verdict {
-  if asked.contact.expires <= now { return :rejected(:timed_out) }
-  if answer == :reject { return :rejected(:by_administrator) }
-  if bindings.is_stale(asked) { :rejected(:stale) } else { :confirmed }
 }
 
 // A newer registration may have taken effect while the challenge was open, so it can be stale.
