@@ -102,10 +102,10 @@ fn register_all(
   registrations: [Registration],
   options: Replay,
 ) -> List<(Registration, Outcome)> {
-  claim registry.keeps_rules_since(old registry)
+  claim registry.is_ordinary_change_from(old registry)
 
   registrations.map(each => {
-    invariant registry.keeps_rules_since(old registry)
+    invariant registry.is_ordinary_change_from(old registry)
 
     (each, register(edit registry, each, options.answer, options.reboot))
   })
@@ -118,7 +118,7 @@ fn register(
   answer: Answer?,
   reboot: Answer?,
 ) -> Outcome {
-  claim registry.keeps_rules_since(old registry)
+  claim registry.is_ordinary_change_from(old registry)
 
   outcome = registry.register(registration, answer)
   :rebooted(challenge) = outcome else return outcome
@@ -159,7 +159,7 @@ fn change<R: Owned>(store: Store, mode: storage.Mode, work: fn(edit Registry) ->
 
 fn save(edit writer: storage.Writer, saved: Registry, registry: Registry) {
   // Every command has to prove this, including any that's added later.
-  proved require registry.may_follow(saved)
+  proved require registry.may_be_saved_over(saved)
 
   // A restart gives this state, whether it replays the record or a checkpoint's snapshot.
   claim before storage.Writer.commit(_, record, _) { saved.after(record) == registry }

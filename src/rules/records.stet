@@ -10,7 +10,7 @@ Changes is Bytes { is_saved = true }
 
 // Returns a record that turns `earlier`, which is a past state of this registry, into this one.
 pub fn Registry.record_since(self, earlier: Registry) -> List<u8> {
-  proved require @follows(earlier)
+  proved require @has_every_entry_of(earlier)
   claim earlier.after(result) == self
 
   changes = Changes {
@@ -56,7 +56,10 @@ pub data Write { state: Registry, has_checkpoint: Bool }
 // replaying the log gives the state that the last write left. As in main, each record is made
 // against what the log so far replays to, and not against the state that the last run held.
 pub fn restart_restores(writes: [Write]) -> Bool {
-  proved require every i in 1..writes.size { writes[i].state.follows(writes[i - 1].state) }
+  proved require every i in 1..writes.size {
+    writes[i].state.has_every_entry_of(writes[i - 1].state)
+  }
+
   claim result
 
   var replayed = Registry.new()

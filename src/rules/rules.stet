@@ -19,7 +19,7 @@ pub type Registry { bindings: Bindings, challenges: Challenges }
   claim every method except [replay, forget] { never_goes_back(old @bindings, @bindings) }
   claim every method except [replay] { shuts_out_retired(old @bindings, @bindings) }
   claim every method except [replay, expire, forget] { drops_no_binding(old @bindings, @bindings) }
-  claim every method except [replay] { @follows(old self) }
+  claim every method except [replay] { @has_every_entry_of(old self) }
   claim every method except [replay] { keeps_challenges(old @challenges, @challenges) }
   claim every method except [replay] { admits_only_confirmed(old self, self) }
 

@@ -1,33 +1,25 @@
 // The terms that the registry's claims are written in. Nothing here runs.
 part of rules
 
-// What every saved change has to be.
-pub spec fn Registry.may_follow(self, earlier: Registry) -> Bool {
-  @keeps_rules_since(earlier) or any handset: Handset { @only_forgot(handset, earlier) }
+// Every saved change is of one of two kinds: an ordinary one, or the forgetting of one device.
+pub spec fn Registry.may_be_saved_over(self, earlier: Registry) -> Bool {
+  @is_ordinary_change_from(earlier) or any handset: Handset { @only_forgot(handset, earlier) }
 }
 
-// What holds across any series of those methods but `forget`, and so of all that another command
-// does.
-pub spec fn Registry.keeps_rules_since(self, earlier: Registry) -> Bool {
-  @follows(earlier)
+// An ordinary change is any series of registering, answering, expiring and timing out. Every
+// command but `forget` makes one, and this is what holds between its first state and its last.
+pub spec fn Registry.is_ordinary_change_from(self, earlier: Registry) -> Bool {
+  @has_every_entry_of(earlier)
     and never_goes_back(earlier.bindings, @bindings)
     and shuts_out_retired(earlier.bindings, @bindings)
     and keeps_challenges(earlier.challenges, @challenges)
-    and every handset, device in @bindings.devices {
-      device.is_forgotten
-        or had_call_id(earlier.bindings, handset, device)
-        or any id, challenge in @challenges.by_id {
-          is_newly_confirmed(id, challenge, earlier.challenges)
-            and challenge.registration.handset == handset
-            and challenge.registration.call_id == device.call_id
-        }
-    }
+    and admits_only_confirmed_ids(earlier, self)
 }
 
 // The device was familiar. Now it isn't, and has no binding and no open challenge. No challenge has
 // been added or confirmed, and the retired IDs and all that's another device's are as they were.
 pub spec fn Registry.only_forgot(self, handset: Handset, earlier: Registry) -> Bool {
-  @follows(earlier)
+  @has_every_entry_of(earlier)
     and forgot_only(handset, earlier.bindings, @bindings)
     and keeps_challenges(earlier.challenges, @challenges)
     and spares_others(handset, earlier.challenges, @challenges)
@@ -38,9 +30,9 @@ pub spec fn Registry.only_forgot(self, handset: Handset, earlier: Registry) -> B
     }
 }
 
-// Every method but `replay` leaves a registry that follows the one before it, and every registry
-// follows a new one.
-pub spec fn Registry.follows(self, earlier: Registry) -> Bool {
+// No device, retired ID or challenge has been deleted, and no counter has gone down. Both kinds of
+// change need this, since a record in the log can only add or replace entries.
+pub spec fn Registry.has_every_entry_of(self, earlier: Registry) -> Bool {
   @bindings.last_revision >= earlier.bindings.last_revision
     and @challenges.last_id >= earlier.challenges.last_id
     and (every handset, _ in earlier.bindings.devices { @bindings.devices.has(handset) })
@@ -94,8 +86,8 @@ spec fn keeps_challenges(was: Challenges, now: Challenges) -> Bool {
   }
 }
 
-// A device only becomes familiar, or changes its call ID, with the very registration that was
-// confirmed.
+// In one step, a device only becomes familiar, or changes its call ID, with the very registration
+// that was confirmed.
 spec fn admits_only_confirmed(was: Registry, now: Registry) -> Bool {
   every handset, device in now.bindings.devices {
     device.is_forgotten
@@ -106,6 +98,21 @@ spec fn admits_only_confirmed(was: Registry, now: Registry) -> Bool {
           and challenge.registration.call_id == device.call_id
           and challenge.registration.sequence == device.sequence
           and challenge.registration.contact == device.contact
+      }
+  }
+}
+
+// This is `admits_only_confirmed` for a series of steps, so it leaves out the number and the
+// contact. After a confirmation, a later step can replace both or remove the contact, as the next
+// row of a batch may. The call ID can only change by another confirmation.
+spec fn admits_only_confirmed_ids(was: Registry, now: Registry) -> Bool {
+  every handset, device in now.bindings.devices {
+    device.is_forgotten
+      or had_call_id(was.bindings, handset, device)
+      or any id, challenge in now.challenges.by_id {
+        is_newly_confirmed(id, challenge, was.challenges)
+          and challenge.registration.handset == handset
+          and challenge.registration.call_id == device.call_id
       }
   }
 }
@@ -175,7 +182,7 @@ spec fn due_verdict(
 // forgetting left.
 pub proof fn forgotten_needs_new_challenge(handset: Handset, earlier: Registry, later: [Registry]) {
   require later.size > 0 and later[0].only_forgot(handset, earlier)
-  require every i in 1..later.size { later[i].may_follow(later[i - 1]) }
+  require every i in 1..later.size { later[i].may_be_saved_over(later[i - 1]) }
 
   claim keeps_challenges(later[0].challenges, later[later.size - 1].challenges)
   claim later[later.size - 1].bindings.familiar(handset) is none
