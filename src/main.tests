@@ -64,3 +64,16 @@ test "lost output is reported" with scenarios {
     expect process.wait_for_exit(1m) == 5
   })
 }
+
+test "the help says how many challenges an answer is for" with scenarios {
+  with_desk_phone(() => {
+    (name, unfamiliar, reboot) = each(("register", "an", "a"), ("replay", "every", "every"))
+    ran = run_command("{name} --help")
+    expect ran.exit_code == 0 and ran.stderr == ""
+    expect ran.stdout.ends_with(
+      "  --answer NAME   answer {unfamiliar} unfamiliar device's challenge at once (one of confirm, reject)\n"
+        + "  --reboot NAME   answer {reboot} reboot's challenge at once (one of confirm, reject)\n"
+        + "  -h, --help\n"
+    )
+  })
+}

@@ -1,5 +1,8 @@
 // Handsets that reboot and pick a new call ID, also through faults and beside other commands.
-import server/scenarios { check_all_or_nothing, check_concurrent, run_command }
+import storage
+import server/scenarios {
+  check_all_or_nothing, check_concurrent, main_host, run_command, start_command, wait,
+}
 import ./helpers { desk, far, new_store_notice, prints, with_desk_phone, with_reboots }
 import ./main
 
@@ -34,6 +37,21 @@ test "--reboot answers a reboot as confirm or reject would" with scenarios {
       == prints("challenge 5: confirmed\n")
     expect run_command("confirm 4") == prints("challenge 4: rejected (stale)\n", 1)
     expect run_command("lookup ann") == prints("ann\tdesk\tsip:b\t1\t0\t2030-01-01T13:00:00.000Z\n")
+  })
+}
+
+test "--reboot goes by the time when the command has its turn" with scenarios {
+  with_desk_phone(() => {
+    register = main_host().run_function(() => {
+      _writer = storage.open("data", :existing, _ => true)
+      started =
+        start_command("register ann desk sip:b --call-id b2 --sequence 1 --ttl 2s --reboot confirm")
+      wait(3s)
+      started
+    })
+
+    expect register.wait_for_exit(1m) == 1
+    expect register.stdout() == "challenge 2: rejected (timed out)\n"
   })
 }
 
