@@ -1,12 +1,12 @@
 // Joins the three layers: it reads a command, runs the rules on the stored registry, saves what
 // changed, and only then replies.
 import cli
-import command { Command, Invalid, Options, Replay }
+import command { Command, Invalid, Options }
 import io
 import rules { Registry }
 import storage
 import system
-import values { Answer, Handset, Name, Outcome, Registration, Selection }
+import values { Answer, Answers, Handset, Name, Outcome, Registration, Selection }
 import command/batch
 import command/replies { Reply, Status }
 
@@ -24,18 +24,15 @@ data Store { folder: Path, checkpoint_size: Int }
 
 fn run(store: Store, request: Command) -> Reply {
   // A challenge only gets the answer that the command line gave.
-  claim before Registry.register(_, _, answer) {
-    (request is :register(_, _, _, options) and answer == options.answer)
-      or (request is :replay(_, options) and answer == options.answer)
+  claim before Registry.register(_, _, answers, time) {
+    request is :register(_, _, _, _, given) | :replay(_, given)
+      and answers == given
+      and last Clock.now returned time
   }
 
   claim before Registry.answer(_, id, answer, _) {
     (request is :confirm(asked) and id == asked and answer == :confirm)
       or (request is :reject(asked) and id == asked and answer == :reject)
-      or (last Registry.register returned :rebooted(challenge)
-        and id == challenge.id
-        and ((request is :register(_, _, _, options) and answer == options.reboot)
-          or (request is :replay(_, options) and answer == options.reboot)))
   }
 
   // Only `forget` and `expire` remove bindings, and only those that they were asked to.
@@ -62,10 +59,10 @@ fn run(store: Store, request: Command) -> Reply {
   }
 
   match request {
-    :register(person, device, address, options) => {
+    :register(person, device, address, options, answers) => {
       registration = options.registration(Handset { person, device }, address, Clock.now())
       change(store, :create_if_missing, (edit registry) => {
-        replies.registered(register(edit registry, registration, options.answer, options.reboot))
+        replies.registered(registry.register(registration, answers, Clock.now()))
       })
     }
     :lookup(person) => replies.bindings(load(store).lookup(person, Clock.now()))
@@ -88,10 +85,10 @@ fn run(store: Store, request: Command) -> Reply {
     :confirm(id) => answer_challenge(store, id, :confirm)
     :reject(id) => answer_challenge(store, id, :reject)
     :export => Reply { text: batch.export(load(store).all_bindings()) }
-    :replay(file, options) => {
+    :replay(file, answers) => {
       registrations = batch.read(file.path())  // A slow pipe mustn't hold up other runs.
       change(store, :create_if_missing, (edit registry) => {
-        replies.replayed(register_all(edit registry, registrations, options))
+        replies.replayed(register_all(edit registry, registrations, answers))
       })
     }
   }
@@ -100,30 +97,15 @@ fn run(store: Store, request: Command) -> Reply {
 fn register_all(
   edit registry: Registry,
   registrations: [Registration],
-  options: Replay,
+  answers: Answers,
 ) -> List<(Registration, Outcome)> {
   claim registry.is_ordinary_change_from(old registry)
 
   registrations.map(each => {
     invariant registry.is_ordinary_change_from(old registry)
 
-    (each, register(edit registry, each, options.answer, options.reboot))
+    (each, registry.register(each, answers, Clock.now()))
   })
-}
-
-// `answer` is only for an unfamiliar device, so that an old batch can't roll handsets back unasked.
-fn register(
-  edit registry: Registry,
-  registration: Registration,
-  answer: Answer?,
-  reboot: Answer?,
-) -> Outcome {
-  claim registry.is_ordinary_change_from(old registry)
-
-  outcome = registry.register(registration, answer)
-  :rebooted(challenge) = outcome else return outcome
-  given = reboot else return outcome
-  :rebooted(registry.answer(challenge.id, given, Clock.now()) else panic("it was just raised"))
 }
 
 fn selection(person: Name, device: Name?) -> Selection {
@@ -190,7 +172,10 @@ fn main() -> u8 { run_program(storage.usual_checkpoint_size) }
 
 // Tests pass a small size, so that a small store has checkpoints too.
 pub fn run_program(checkpoint_size: Int) -> u8 {
-  options = cli.read<Options>("bindings") catch e { return cli.report(e) }
+  options = cli.read<Options>("bindings", prints_help: false) catch e {
+    return command.report_usage(e)
+  }
+
   store = Store { folder: options.folder(), checkpoint_size }
   reply = run(store, options.command) catch failure {
     return match failure {

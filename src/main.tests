@@ -44,10 +44,15 @@ test "a saved name with such a space can still be exported and removed" with sce
   with_desk_phone(() => {
     person = "ann\u{a0}"
     main_host().run_function(() => {
-      options = command.Register { sequence: 1, call_id: none, answer: :confirm, reboot: none }
+      options = command.Register { sequence: 1, call_id: none }
+      answers = Answers { unfamiliar: :confirm, reboot: none }
       registration = options.registration(Handset { person, device: "desk" }, "sip:b", noon)
       store = Store { folder: "data", checkpoint_size: storage.usual_checkpoint_size }
-      _ = change(store, :existing, (edit registry) => registry.register(registration, :confirm))
+      _ = change(
+        store,
+        :existing,
+        (edit registry) => registry.register(registration, answers, noon),
+      )
     })
 
     expect run_command("export").stdout.contains("{person},desk,sip:b,1,")

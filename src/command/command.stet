@@ -2,7 +2,7 @@
 pub module
 
 import cli
-import values { Answer, Contact, Expiry, Handset, Name, NewName, Registration, Sequence }
+import values { Answers, Contact, Expiry, Handset, Name, NewName, Registration, Sequence }
 
 // Stores the addresses where each person's handsets can be reached.
 pub data Options {
@@ -12,30 +12,23 @@ pub data Options {
 
 pub type Command =
   // bind a device to an address
-  | register(person: NewName, device: NewName, address: NewName, Register)
+  | register(person: NewName, device: NewName, address: NewName, Register, Answers)
   | lookup(person: Name)  // print a person's live bindings, the most preferred first
   | list                  // print every binding, and whether it's live
   // remove expired bindings, or else a person's or a device's
   | expire(person: Name?, device: Name?)
-  | forget(person: Name, device: Name)    // stop trusting a device, as when it's lost
-  | challenges(Listing)                   // print every challenge, and how it ended
-  | confirm(challenge: Int)               // let a challenged registration take effect
-  | reject(challenge: Int)                // refuse a challenged registration
-  | export                                // print every binding, as a batch in CSV
-  | replay(file: cli.FileOrDash, Replay)  // register each row of a batch
+  | forget(person: Name, device: Name)     // stop trusting a device, as when it's lost
+  | challenges(Listing)                    // print every challenge, and how it ended
+  | confirm(challenge: Int)                // let a challenged registration take effect
+  | reject(challenge: Int)                 // refuse a challenged registration
+  | export                                 // print every binding, as a batch in CSV
+  | replay(file: cli.FileOrDash, Answers)  // register each row of a batch
 
 pub data Register {
   sequence: Sequence,  // the device's sequence number
   call_id: NewName?,   // the ID that the device picked when it booted
   weight: Int = 0,     // a higher weight is preferred
   ttl: Lifetime = 1h,  // how long the binding lasts
-  answer: Answer?,     // answer an unfamiliar device's challenge at once
-  reboot: Answer?,     // answer a reboot's challenge at once
-}
-
-pub data Replay {
-  answer: Answer?,  // answer every unfamiliar device's challenge at once
-  reboot: Answer?,  // answer every reboot's challenge at once
 }
 
 pub data Listing {
@@ -45,13 +38,21 @@ pub data Listing {
 pub type Lifetime = Duration where it >= 0s, "can't be negative"
 
 pub Options is cli.Cli { store as "--store FOLDER", command as "COMMAND" }
-
-pub Register is cli.Cli {
-  call_id as "--call-id ID", answer as "--answer", reboot as "--reboot"
-}
-
-pub Replay is cli.Cli { answer as "--answer", reboot as "--reboot" }
+pub Register is cli.Cli { call_id as "--call-id ID" }
 pub Listing is cli.Cli
+
+// Prints the help, or says what's wrong with the command line. Returns the exit code.
+pub fn report_usage(e: cli.Error) -> u8 {
+  if e.reason != :help or e.command != "replay" { return cli.report(e) }
+
+  // The help for Answers is worded for one registration, but a batch has many.
+  for line in e.help {
+    text = "{line}".replace("answer an ", "answer every ").replace("answer a ", "answer every ")
+    Console.print(text)
+  }
+
+  0
+}
 
 pub fn Options.folder(self) -> Path {
   named = @store?.setting() else return "data"

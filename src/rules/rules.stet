@@ -6,7 +6,8 @@ part records, specification
 
 import bytes { Bytes }
 import values {
-  Answer, Binding, Challenge, Forgotten, Handset, Outcome, Registration, Selection, Verdict,
+  Answer, Answers, Binding, Challenge, Forgotten, Handset, Outcome, Registration, Selection,
+  Verdict,
 }
 import ./bindings {
   Bindings, Device, forgot_only, has_no_handset_twice, is_in_ringing_order, removed_only,
@@ -71,8 +72,14 @@ pub fn Registry.is_reboot(self, registration: Registration) -> Bool {
   @bindings.standing(registration) == :reboot
 }
 
-// If the device is unfamiliar, its challenge gets `answer` at once, or stays open if that's none.
-pub fn Registry.register(edit self, registration: Registration, answer: Answer?) -> Outcome {
+// If this raises a challenge, that gets the answer for its kind at once, or stays open if it's
+// none.
+pub fn Registry.register(
+  edit self,
+  registration: Registration,
+  answers: Answers,
+  now: Moment,
+) -> Outcome {
   claim if (old @bindings).has_retired(registration.handset, registration.call_id) {
     result == :retired and identical(self, old self)
   } else {
@@ -98,14 +105,21 @@ pub fn Registry.register(edit self, registration: Registration, answer: Answer?)
   }
 
   claim if result is :challenged(challenge) {
-    match answer {
+    match answers.unfamiliar {
       some(:confirm) => challenge.verdict == :confirmed
       some(:reject) => challenge.verdict == :rejected(:by_administrator)
       none => challenge.verdict is none
     }
   }
 
-  claim if result is :rebooted(challenge) { challenge.verdict is none }
+  // A reboot ends as `confirm N` or `reject N` would end it.
+  claim if result is :rebooted(challenge) {
+    match answers.reboot {
+      some(given) => challenge.verdict == due_verdict(old @bindings, registration, given, now)
+      none => challenge.verdict is none
+    }
+  }
+
   claim spares_others(registration.handset, old @challenges, @challenges)
 
   match @bindings.standing(registration) {
@@ -113,13 +127,15 @@ pub fn Registry.register(edit self, registration: Registration, answer: Answer?)
     :current(stored) => if @bindings.bind(registration) { :accepted } else { :stale(stored) }
     :unfamiliar => {
       ticket = @challenges.raise(registration)
-      given = answer else return :challenged(@challenges.hold(take ticket))
+      given = answers.unfamiliar else return :challenged(@challenges.hold(take ticket))
       verdict = carry_out(edit @bindings, registration, given)
       :challenged(@challenges.settle(take ticket, verdict))
     }
     :reboot => {
       ticket = @challenges.raise(registration)
-      :rebooted(@challenges.hold(take ticket))
+      given = answers.reboot else return :rebooted(@challenges.hold(take ticket))
+      verdict = carry_out_unless_expired(edit @bindings, registration, given, now)
+      :rebooted(@challenges.settle(take ticket, verdict))
     }
   }
 }
@@ -146,13 +162,18 @@ pub fn Registry.answer(edit self, id: Int, answer: Answer, now: Moment) -> Chall
   }
 
   ticket = @challenges.resume(id) else return @challenges.by_id.get(id)
-  verdict: Verdict = if ticket.registration.contact.is_live(now) {
-    carry_out(edit @bindings, ticket.registration, answer)
-  } else {
-    :rejected(:timed_out)
-  }
-
+  verdict = carry_out_unless_expired(edit @bindings, ticket.registration, answer, now)
   @challenges.settle(take ticket, verdict)
+}
+
+fn carry_out_unless_expired(
+  edit bindings: Bindings,
+  registration: Registration,
+  answer: Answer,
+  now: Moment,
+) -> Verdict {
+  if not registration.contact.is_live(now) { return :rejected(:timed_out) }
+  carry_out(edit bindings, registration, answer)
 }
 
 // A newer registration may have taken effect while the challenge was open, so it can be stale.

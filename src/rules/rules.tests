@@ -3,6 +3,11 @@ import ./samples { addresses, ann, at }
 
 fn Registry.ringing(self, now: Int = 0) -> Text { addresses(@lookup("ann", at(now))) }
 
+// Registers with this answer for an unfamiliar device, and none for a reboot.
+fn Registry.submit(edit self, registration: Registration, answer: Answer?) -> Outcome {
+  @register(registration, Answers { unfamiliar: answer, reboot: none }, at(0))
+}
+
 fn Registry.verdict_after(edit self, id: Int, answer: Answer, now: Int = 0) -> Verdict? {
   (@answer(id, answer, at(now)) else panic("there's no challenge {id}")).verdict
 }
@@ -11,7 +16,7 @@ fn Registry.verdict_after(edit self, id: Int, answer: Answer, now: Int = 0) -> V
 fn challenged(registrations: [Registration]) -> Registry {
   var registry = Registry.new()
   for registration in registrations {
-    expect registry.register(registration, none) is :challenged(Challenge { verdict: none, .. })
+    expect registry.submit(registration, none) is :challenged(Challenge { verdict: none, .. })
   }
 
   registry
@@ -23,8 +28,8 @@ test "an unfamiliar device only rings once it's confirmed, and isn't challenged 
 
   expect registry.verdict_after(1, :confirm) == :confirmed
   expect registry.ringing() == "desk1"
-  expect registry.register(ann("desk", 2), none) == :accepted
-  expect registry.register(ann("desk", 2), each(none, :confirm, :reject)) == :stale(2)
+  expect registry.submit(ann("desk", 2), none) == :accepted
+  expect registry.submit(ann("desk", 2), each(none, :confirm, :reject)) == :stale(2)
   expect registry.ringing() == "desk2"
 }
 
@@ -34,7 +39,7 @@ test "a rejected device stays unfamiliar, and its sequence number doesn't count"
   expect registry.verdict_after(1, :confirm) == :rejected(:by_administrator)
   expect registry.ringing() == ""
 
-  expect registry.register(ann("desk", 1), :confirm) is :challenged(_)
+  expect registry.submit(ann("desk", 1), :confirm) is :challenged(_)
   expect registry.ringing() == "desk1"
 }
 
@@ -65,9 +70,9 @@ test "confirming a challenge ends its device's others, unless their numbers are 
   expect registry.verdict_after(1, :reject) == :rejected(:by_administrator)
 
   if each(false, true) {
-    _ = registry.register(ann("desk", 2), :confirm)
+    _ = registry.submit(ann("desk", 2), :confirm)
   } else {
-    _ = registry.register(ann("desk", 2), none)
+    _ = registry.submit(ann("desk", 2), none)
     _ = registry.answer(7, :confirm, at(0))
   }
 
@@ -85,10 +90,10 @@ test "confirming a challenge ends its device's others, unless their numbers are 
 test "a challenge that's raised or left open after one confirmation is ended by a later one" {
   var registry = challenged([ann("desk", 1), ann("desk", 2), ann("desk", 3)])
   expect registry.verdict_after(1, :confirm) == :confirmed
-  _ = registry.register(ann("soft", 1), none)
+  _ = registry.submit(ann("soft", 1), none)
 
   expect registry.verdict_after(3, :confirm) == :confirmed
-  _ = registry.register(ann("soft", 1), :confirm)
+  _ = registry.submit(ann("soft", 1), :confirm)
   expect registry.verdicts()
     == [:confirmed, :rejected(:stale), :confirmed, :rejected(:stale), :confirmed]
 }
@@ -96,7 +101,7 @@ test "a challenge that's raised or left open after one confirmation is ended by 
 test "a challenge that's rejected, even as stale, ends no others" {
   var registry = challenged([ann("desk", 1), ann("desk", 2), ann("desk", 3), ann("desk", 4)])
   expect registry.verdict_after(1, :confirm) == :confirmed
-  expect registry.register(ann("desk", 9), none) == :accepted
+  expect registry.submit(ann("desk", 9), none) == :accepted
 
   expect registry.verdict_after(4, :confirm) == :rejected(:stale)
   expect registry.verdict_after(3, :reject) == :rejected(:by_administrator)
@@ -112,8 +117,8 @@ test "an answer that comes when the registration has expired is too late" {
 test "a device that's familiar to one person is challenged for another" {
   var registry = Registry.new(), for_bob = ann("desk", 2)
   for_bob.handset.person = "bob"
-  _ = registry.register(ann("desk", 1), :confirm)
-  expect registry.register(for_bob, none) is :challenged(_)
+  _ = registry.submit(ann("desk", 1), :confirm)
+  expect registry.submit(for_bob, none) is :challenged(_)
 }
 
 test "a challenge that was never raised can't be answered" {
@@ -123,7 +128,7 @@ test "a challenge that was never raised can't be answered" {
 
 fn confirmed(registrations: [Registration]) -> Registry {
   var registry = Registry.new()
-  for registration in registrations { _ = registry.register(registration, :confirm) }
+  for registration in registrations { _ = registry.submit(registration, :confirm) }
   registry
 }
 
@@ -143,9 +148,9 @@ test "an old registration doesn't bring back a binding that was removed" {
   var registry = confirmed([ann("desk", 5)])
   _ = registry.expire(each(:of_person("ann"), :expired_by(at(100))))
 
-  expect registry.register(ann("desk", each(4, 5), expires: 200), :confirm) == :stale(5)
+  expect registry.submit(ann("desk", each(4, 5), expires: 200), :confirm) == :stale(5)
   expect registry.ringing() == ""
-  expect registry.register(ann("desk", 6), none) == :accepted
+  expect registry.submit(ann("desk", 6), none) == :accepted
 }
 
 test "an unanswered challenge ends when its registration expires, even if the clock goes back" {
@@ -161,7 +166,7 @@ test "an unanswered challenge ends when its registration expires, even if the cl
 test "confirming a reboot ends the tries under other IDs, which are still new to the device" {
   var registry = confirmed([ann("desk", 9, call_id: "a")])
   for (call_id, sequence) in [("b", 1), ("b", 2), ("b", 3), ("c", 4)] {
-    expect registry.register(ann("desk", sequence, call_id: call_id), none) is :rebooted(_)
+    expect registry.submit(ann("desk", sequence, call_id: call_id), none) is :rebooted(_)
   }
 
   expect registry.verdict_after(3, :confirm) == :confirmed
@@ -172,25 +177,25 @@ test "confirming a reboot ends the tries under other IDs, which are still new to
 
 test "rejecting a reboot retires nothing" {
   var registry = confirmed([ann("desk", 5, call_id: "a")])
-  expect registry.register(ann("desk", 1), none) is :rebooted(_)
+  expect registry.submit(ann("desk", 1), none) is :rebooted(_)
   expect registry.verdict_after(2, :reject) == :rejected(:by_administrator)
 
-  expect registry.register(ann("desk", 6, call_id: "a"), none) == :accepted
-  expect registry.register(ann("desk", 1), none) is :rebooted(_)
+  expect registry.submit(ann("desk", 6, call_id: "a"), none) == :accepted
+  expect registry.submit(ann("desk", 1), none) is :rebooted(_)
 }
 
 test "a device keeps its own call IDs through later reboots and expiring" {
   var registry = confirmed([ann("desk", 5), ann("soft", 5, call_id: "a")])
   for id, call_id in ["a", "b"] {
-    _ = registry.register(ann("desk", 1, call_id: call_id), none)
+    _ = registry.submit(ann("desk", 1, call_id: call_id), none)
     expect registry.verdict_after(3 + id, :confirm) == :confirmed
   }
 
   _ = registry.expire(each(:of_person("ann"), :expired_by(at(100))))
-  expect registry.register(ann("desk", 9, call_id: each(none, "a")), :confirm) == :retired
-  expect registry.register(ann("desk", 1, call_id: "b"), none) == :stale(1)
-  expect registry.register(ann("soft", 6, call_id: "a"), none) == :accepted
-  expect registry.register(ann("soft", 1), none) is :rebooted(_)
+  expect registry.submit(ann("desk", 9, call_id: each(none, "a")), :confirm) == :retired
+  expect registry.submit(ann("desk", 1, call_id: "b"), none) == :stale(1)
+  expect registry.submit(ann("soft", 6, call_id: "a"), none) == :accepted
+  expect registry.submit(ann("soft", 1), none) is :rebooted(_)
 }
 
 fn Registry.forget_desk(edit self, now: Int = 0) -> Forgotten {
@@ -208,7 +213,7 @@ test "forgetting removes one device's binding, and rejects its open challenges" 
     ann("soft", 1, expires: 10, call_id: "b"),
     for_bob,
   ] {
-    expect registry.register(reboot, none) is :rebooted(_)
+    expect registry.submit(reboot, none) is :rebooted(_)
   }
 
   forgotten = registry.forget_desk(now: 10)
@@ -231,12 +236,12 @@ test "a forgotten device is challenged as a stranger, whatever its number and ca
   expect addresses(registry.forget_desk().removed) == "desk5"
 
   again = ann("desk", each(1, 5, 6), call_id: each(none, "a", "b"))
-  expect registry.register(again, none) is :challenged(_)
+  expect registry.submit(again, none) is :challenged(_)
   expect not registry.is_reboot(again) and registry.ringing() == ""
 
   expect registry.verdict_after(2, :confirm) == :confirmed
   expect registry.ringing() == again.contact.address
-  expect registry.register(Registration { ..again, sequence: 7 }, none) == :accepted
+  expect registry.submit(Registration { ..again, sequence: 7 }, none) == :accepted
   expect addresses(registry.forget_desk().removed) == again.contact.address
 }
 
@@ -244,14 +249,14 @@ test "a device whose binding has been removed can still be forgotten" {
   var registry = confirmed([ann("desk", 5)])
   _ = registry.expire(:of_person("ann"))
   expect registry.forget_desk().removed.is_empty()
-  expect registry.register(ann("desk", 6), none) is :challenged(_)
+  expect registry.submit(ann("desk", 6), none) is :challenged(_)
 }
 
 test "forgetting an unfamiliar device changes nothing, not even its challenges" {
   var registry = confirmed([ann("desk", 1)])
   _ = registry.forget_desk()
   stranger = ann(each("desk", "soft"), 2)
-  _ = registry.register(stranger, none)
+  _ = registry.submit(stranger, none)
 
   earlier = copy registry
   expect registry.forget(stranger.handset, at(0)) is none
@@ -260,22 +265,22 @@ test "forgetting an unfamiliar device changes nothing, not even its challenges" 
 
 test "forgetting neither frees a retired call ID nor retires the current one" {
   var registry = confirmed([ann("desk", 5, call_id: "a")])
-  _ = registry.register(ann("desk", 1, call_id: "b"), none)
+  _ = registry.submit(ann("desk", 1, call_id: "b"), none)
   expect registry.verdict_after(2, :confirm) == :confirmed
   _ = registry.forget_desk()
-  expect registry.register(ann("desk", 6, call_id: "a"), each(none, :confirm)) == :retired
+  expect registry.submit(ann("desk", 6, call_id: "a"), each(none, :confirm)) == :retired
 
-  _ = registry.register(ann("desk", 1, call_id: "c"), :confirm)
-  expect registry.register(ann("desk", 6, call_id: "a"), none) == :retired
-  expect registry.register(ann("desk", 2, call_id: "b"), none) is :rebooted(_)
+  _ = registry.submit(ann("desk", 1, call_id: "c"), :confirm)
+  expect registry.submit(ann("desk", 6, call_id: "a"), none) == :retired
+  expect registry.submit(ann("desk", 2, call_id: "b"), none) is :rebooted(_)
   expect registry.ringing() == "desk1"
 }
 
 test "a record holds only what changed, and replaying it gives the later state" {
   earlier = confirmed([ann("desk", 1), ann("unchanged", 1)])
   var later = copy earlier
-  _ = later.register(ann("desk", 2), none)
-  _ = later.register(ann("soft", 1), none)
+  _ = later.submit(ann("desk", 2), none)
+  _ = later.submit(ann("soft", 1), none)
   record = later.record_since(earlier)
   expect not record.contains("unchanged")
 

@@ -1,6 +1,7 @@
 // The plain values that the layers pass to each other.
 pub module
 
+import cli
 import unicode
 
 // A person, a device, an address or a call ID. Each fits in one cell of a tab-separated line.
@@ -55,6 +56,15 @@ pub type Rejection = by_administrator | stale | timed_out
 
 // What an administrator says to a challenge.
 pub type Answer = confirm | reject
+
+// What to say to a challenge as soon as it's raised. With no answer, it stays open. Each kind has
+// its own, so that an old batch can't roll handsets back unasked.
+pub data Answers {
+  unfamiliar: Answer?,  // answer an unfamiliar device's challenge at once
+  reboot: Answer?,      // answer a reboot's challenge at once
+}
+
+pub Answers is cli.Cli { unfamiliar as "--answer", reboot as "--reboot" }
 
 // What became of a registration.
 pub type Outcome =
