@@ -57,8 +57,10 @@ pub fn report_usage(e: cli.Error) -> u8 {
 pub fn Options.folder(self) -> Path {
   named = @store?.setting() else return "data"
 
-  // Joining a name to a final dot would make /./, which is a marker in a Path. One that's already
-  // in a Setting is harmless, so this adds the slash there.
+  // The storage layer names its files as "{folder}/{name}". For `data/.`, that would put a new /./
+  // in the path. Stet keeps /./ for marking the names that come from data, and would refuse the
+  // path as invalid. It does accept a /./ in the command line's own text, so this makes that text
+  // `data/./` first. Joining an empty name only adds the slash.
   folder = if named.ends_with("/.") { named.join_path("") } else { named }
   "{folder}"
 }
