@@ -71,7 +71,7 @@ pub fn answered(challenge: Challenge, answer: Answer) -> Reply {
   }
 
   Reply {
-    text: "{describe(:challenged(challenge))}\n",
+    text: "{describe_challenge(challenge)}\n",
     status: if has_ended_as_asked { :done } else { :refused },
   }
 }
@@ -89,15 +89,19 @@ pub fn challenges(all: [Challenge], only_open: Bool, is_reboot: fn(Registration)
 }
 
 pub fn expired(removed: [Binding], ended: [Challenge] = []) -> Reply {
-  var text = ""
-  for binding in removed { text.add("{binding_cells(binding)}\tremoved\n") }
-  for challenge in ended { text.add("{describe(:challenged(challenge))}\n") }
-  Reply { text }
+  Reply { text: removal_lines(removed, ended) }
 }
 
 pub fn forgotten(outcome: Forgotten?) -> Reply {
   done = outcome else return Reply { text: "not familiar\n", status: :refused }
-  Reply { text: expired(done.removed, done.ended.sorted_by(each => each.id)).text + "forgotten\n" }
+  Reply { text: removal_lines(done.removed, done.ended.sorted_by(each => each.id)) + "forgotten\n" }
+}
+
+fn removal_lines(removed: [Binding], ended: [Challenge]) -> Text {
+  var text = ""
+  for binding in removed { text.add("{binding_cells(binding)}\tremoved\n") }
+  for challenge in ended { text.add("{describe_challenge(challenge)}\n") }
+  text
 }
 
 fn describe(outcome: Outcome) -> Text {
@@ -105,9 +109,14 @@ fn describe(outcome: Outcome) -> Text {
     :accepted => "accepted"
     :stale(stored) => "stale: the stored sequence number is {stored}"
     :retired => "stale: that call ID is retired"
-    :challenged(challenge) | :rebooted(challenge) =>
-      "challenge {challenge.id}: {state_of(challenge.verdict, outcome is :rebooted(_))}"
+    :challenged(challenge) => describe_challenge(challenge)
+    :rebooted(challenge) => describe_challenge(challenge, is_reboot: true)
   }
+}
+
+// Being a reboot only shows while a challenge is open, so leave it out for one that has ended.
+fn describe_challenge(challenge: Challenge, is_reboot: Bool = false) -> Text {
+  "challenge {challenge.id}: {state_of(challenge.verdict, is_reboot)}"
 }
 
 table state_of(verdict: Verdict?, is_reboot: Bool) -> Str {
