@@ -84,18 +84,22 @@ fn new_name(name: Name) -> NewName {
 pub fn export(bindings: [Binding]) -> Text {
   var writer = csv.Writer.for_programs(',', line_ending: :lf)
   var columns = csv.column_names<Row>()
-  if bindings.all(binding => binding.call_id is none) { columns.retain(name => name != "call_id") }
+  if bindings.all(binding => binding.registration.call_id is none) {
+    columns.retain(name => name != "call_id")
+  }
+
   writer.write_row(columns)
   writer.use_header(columns)
   for binding in bindings.sorted_by(each => each.revision) {
+    Registration { handset, call_id, sequence, contact } = binding.registration
     writer.write_record(Row {
-      person: binding.handset.person,
-      device: binding.handset.device,
-      address: binding.contact.address,
-      call_id: binding.call_id,
-      sequence: binding.sequence,
-      weight: binding.contact.weight,
-      expires: binding.contact.expires,
+      person: handset.person,
+      device: handset.device,
+      address: contact.address,
+      call_id,
+      sequence,
+      weight: contact.weight,
+      expires: contact.expires,
     }) catch e {
       panic("every field of a Row fits in a cell: {e}")
     }

@@ -17,8 +17,8 @@ test "an exported binding reads back the same" (
 ) {
   handset = Handset { person, device }
   contact = Contact { address, weight, expires: Moment.from_seconds(seconds) }
-  expect parse(export([Binding { handset, call_id, sequence, contact, revision: 1 }]))
-    == [Registration { handset, call_id, sequence, contact }]
+  registration = Registration { handset, call_id, sequence, contact }
+  expect parse(export([Binding { registration, revision: 1 }])) == [registration]
 }
 
 test "a batch may come from a spreadsheet, with its columns in any order" {

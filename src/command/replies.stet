@@ -50,14 +50,18 @@ pub fn replayed(outcomes: [(Registration, Outcome)]) -> Reply {
 }
 
 pub fn bindings(found: [Binding]) -> Reply {
-  Reply { text: found.map(binding => "{binding_cells(binding)}\n").join("") }
+  Reply { text: found.map(binding => "{cells(binding.registration)}\n").join("") }
 }
 
 pub fn listing(all: [Binding], now: Moment) -> Reply {
+  by_name = all.sorted_by(each => {
+    (each.registration.handset.person[..], each.registration.handset.device[..])
+  })
+
   var text = ""
-  for binding in all.sorted_by(each => (each.handset.person[..], each.handset.device[..])) {
-    state = if binding.contact.is_live(now) { "live" } else { "expired" }
-    text.add("{binding_cells(binding)}\t{state}\n")
+  for binding in by_name {
+    state = if binding.registration.contact.is_live(now) { "live" } else { "expired" }
+    text.add("{cells(binding.registration)}\t{state}\n")
   }
 
   Reply { text }
@@ -99,7 +103,7 @@ pub fn forgotten(outcome: Forgotten?) -> Reply {
 
 fn removal_lines(removed: [Binding], ended: [Challenge]) -> Text {
   var text = ""
-  for binding in removed { text.add("{binding_cells(binding)}\tremoved\n") }
+  for binding in removed { text.add("{cells(binding.registration)}\tremoved\n") }
   for challenge in ended { text.add("{describe_challenge(challenge)}\n") }
   text
 }
@@ -126,15 +130,6 @@ table state_of(verdict: Verdict?, is_reboot: Bool) -> Str {
   some(:rejected(:by_administrator)) | _     => "rejected"
   some(:rejected(:stale))            | _     => "rejected (stale)"
   some(:rejected(:timed_out))        | _     => "rejected (timed out)"
-}
-
-fn binding_cells(binding: Binding) -> Text {
-  cells(Registration {
-    handset: binding.handset,
-    call_id: binding.call_id,
-    sequence: binding.sequence,
-    contact: binding.contact,
-  })
 }
 
 fn cells(registration: Registration) -> Text {

@@ -102,16 +102,18 @@ pub fn Bindings.bind(edit self, registration: Registration) -> Bool {
 }
 
 pub spec fn Bindings.holds(self, binding: Binding) -> Bool {
-  @devices.get(binding.handset) is some(device)
-    and device.call_id == binding.call_id
-    and device.sequence == binding.sequence
-    and device.contact == binding.contact
+  @devices.get(binding.registration.handset) is some(device)
+    and device.call_id == binding.registration.call_id
+    and device.sequence == binding.registration.sequence
+    and device.contact == binding.registration.contact
     and device.revision == binding.revision
 }
 
 pub spec fn has_no_handset_twice(found: [Binding]) -> Bool {
   every i in 0..found.size {
-    every j in 0..i { found[j].handset != found[i].handset }
+    every j in 0..i {
+      found[j].registration.handset != found[i].registration.handset
+    }
   }
 }
 
@@ -119,8 +121,8 @@ pub spec fn has_no_handset_twice(found: [Binding]) -> Bool {
 pub spec fn is_in_ringing_order(found: [Binding]) -> Bool {
   every i in 0..found.size {
     every j in 0..i {
-      found[j].contact.weight > found[i].contact.weight
-        or (found[j].contact.weight == found[i].contact.weight
+      found[j].registration.contact.weight > found[i].registration.contact.weight
+        or (found[j].registration.contact.weight == found[i].registration.contact.weight
           and found[j].revision >= found[i].revision)
     }
   }
@@ -134,19 +136,20 @@ pub fn Bindings.all(self) -> List<Binding> {
   var found = List<Binding>()
   for handset, device in @devices {
     invariant every binding: Binding {
-      found.has(binding) == (@holds(binding) and not _rest.has(binding.handset))
+      found.has(binding) == (@holds(binding) and not _rest.has(binding.registration.handset))
     }
 
     invariant has_no_handset_twice(found)
 
     contact = device.contact else continue
-    found.push(Binding {
+    registration = Registration {
       handset,
       call_id: device.call_id,
       sequence: device.sequence,
       contact,
-      revision: device.revision,
-    })
+    }
+
+    found.push(Binding { registration, revision: device.revision })
   }
 
   found
@@ -156,19 +159,24 @@ pub fn Bindings.all(self) -> List<Binding> {
 pub fn Bindings.lookup(self, person: Str, now: Moment) -> List<Binding> {
   claim every binding: Binding {
     result.has(binding)
-      == (@holds(binding) and binding.handset.person == person and binding.contact.expires > now)
+      == (@holds(binding)
+        and binding.registration.handset.person == person
+        and binding.registration.contact.expires > now)
   }
 
   claim has_no_handset_twice(result)
   claim is_in_ringing_order(result)
 
-  var live = @all().filter(each => each.handset.person == person and each.contact.is_live(now))
+  var live = @all().filter(each => {
+    each.registration.handset.person == person and each.registration.contact.is_live(now)
+  })
+
   live.sort_with(rings_before)
   live
 }
 
 fn rings_before(a: Binding, b: Binding) -> Bool {
-  (a.contact.weight, a.revision) > (b.contact.weight, b.revision)
+  (a.registration.contact.weight, a.revision) > (b.registration.contact.weight, b.revision)
 }
 
 // The selected devices have lost their contacts, and nothing else has changed. This mustn't call
@@ -196,7 +204,10 @@ pub fn Bindings.remove(edit self, selection: Selection) -> List<Binding> {
 
   claim has_no_handset_twice(result)
 
-  removed = @all().filter(binding => is_selected(selection, binding.handset, binding.contact))
+  removed = @all().filter(binding => {
+    is_selected(selection, binding.registration.handset, binding.registration.contact)
+  })
+
   for handset, edit device in @devices {
     if is_selected(selection, handset, device.contact) { device.contact = none }
   }

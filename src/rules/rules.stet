@@ -35,8 +35,8 @@ pub fn Registry.lookup(self, person: Str, now: Moment) -> List<Binding> {
   claim every binding: Binding {
     result.has(binding)
       == (@bindings.holds(binding)
-        and binding.handset.person == person
-        and binding.contact.expires > now)
+        and binding.registration.handset.person == person
+        and binding.registration.contact.expires > now)
   }
 
   claim has_no_handset_twice(result)
@@ -197,7 +197,7 @@ pub fn Registry.expire(edit self, selection: Selection) -> List<Binding> {
   // Clearing out what has expired never costs anyone a call.
   claim if selection is :expired_by(now) {
     every binding: Binding {
-      if binding.contact.expires > now {
+      if binding.registration.contact.expires > now {
         @bindings.holds(binding) == (old @bindings).holds(binding)
       }
     }
@@ -223,7 +223,7 @@ pub fn Registry.forget(edit self, handset: Handset, now: Moment) -> Forgotten? {
   claim if result is some(forgotten) {
     has_no_handset_twice(forgotten.removed) and every binding: Binding {
       forgotten.removed.has(binding)
-        == ((old @bindings).holds(binding) and binding.handset == handset)
+        == ((old @bindings).holds(binding) and binding.registration.handset == handset)
     }
   }
 

@@ -20,5 +20,5 @@ pub fn ann(
 }
 
 pub fn addresses(bindings: [Binding]) -> Text {
-  bindings.map(binding => "{binding.contact.address}").join(" ")
+  bindings.map(binding => "{binding.registration.contact.address}").join(" ")
 }

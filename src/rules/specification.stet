@@ -188,7 +188,7 @@ pub proof fn forgotten_needs_new_challenge(handset: Handset, earlier: Registry, 
   claim later[later.size - 1].bindings.familiar(handset) is none
     or has_confirmed_since(handset, later[0].challenges, later[later.size - 1].challenges)
   claim every binding: Binding {
-    if binding.handset == handset and later[later.size - 1].bindings.holds(binding) {
+    if binding.registration.handset == handset and later[later.size - 1].bindings.holds(binding) {
       has_confirmed_since(handset, later[0].challenges, later[later.size - 1].challenges)
     }
   }

@@ -40,13 +40,7 @@ pub data Registration { handset: Handset, call_id: Name?, sequence: Sequence, co
 
 // A registration that has taken effect. One that took effect later has a higher revision, which
 // holds even if the clock is set back.
-pub data Binding {
-  handset: Handset,
-  call_id: Name?,
-  sequence: Sequence,
-  contact: Contact,
-  revision: Int,
-}
+pub data Binding { registration: Registration, revision: Int }
 
 // A registration from an unfamiliar or a rebooted device. It has no verdict while it's open.
 pub data Challenge { id: Int, registration: Registration, verdict: Verdict? }
