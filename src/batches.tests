@@ -47,7 +47,7 @@ test "a misspelt heading doesn't bring back a retired call ID" with scenarios {
     }
 
     heading = each("call-id", "Call_ID", " call_id", "call_id ", "")
-    row = each("ann,desk,sip:a1,a1,120,0,2090-01-01T00:00:00.000Z\n", "")
+    row = each("ann,desk,sip:a1,a1,120,0,{far}\n", "")
     expect_refused(
       "person,device,address,{heading},sequence,weight,expires\n{row}",
       "\"{heading}\"",
@@ -60,7 +60,7 @@ test "a batch can't have a column to spare" with scenarios {
   with_desk_phone(
     () => expect_refused(
       "person,device,address,sequence,weight,expires,call_id,notes\n"
-        + "bo,desk,sip:bo@10.0.0.2,1,0,2090-01-01T00:00:00.000Z,b1,reception\n",
+        + "bo,desk,sip:bo@10.0.0.2,1,0,{far},b1,reception\n",
       "notes",
     )
   )
@@ -71,18 +71,17 @@ test "a batch that's cut short in a call ID isn't taken for a reboot" with scena
     _ = run_command("register ann desk sip:b --call-id abcd1234 --sequence 1 --reboot confirm")
     ending = each("\n", "\r\n")
     cut = "person,device,address,sequence,weight,expires,call_id{ending}"
-      + "ann,desk,sip:c,2,0,2090-01-01T00:00:00.000Z,abcd"
+      + "ann,desk,sip:c,2,0,{far},abcd"
     expect_refused(cut, "may have been cut short, and has to end with a line ending")
 
     expect run_command("replay - --reboot confirm", input: "{cut}1234{ending}")
-      == prints("ann\tdesk\tsip:c\t2\t0\t2090-01-01T00:00:00.000Z\taccepted\n")
+      == prints("ann\tdesk\tsip:c\t2\t0\t{far}\taccepted\n")
   })
 }
 
 test "half an address isn't saved, even if the cut is inside a character" with scenarios {
   with_desk_phone(() => {
-    whole = "person,device,sequence,weight,expires,address\n"
-      + "ann,desk,6,0,2090-01-01T00:00:00.000Z,sip:zoë\r\n"
+    whole = "person,device,sequence,weight,expires,address\n" + "ann,desk,6,0,{far},sip:zoë\r\n"
     expect_refused(whole.bytes[..whole.size - each(1..=4)], "cut short")
   })
 }

@@ -1,7 +1,7 @@
 // Opens a store that was written before there were call IDs.
 import codec
 import server/scenarios { run_command }
-import ./helpers { prints }
+import ./helpers { far, prints }
 import ./main
 
 // Ann's desk phone was challenged with the numbers 1, 5 and 9, and only challenge 2 was answered.
@@ -38,7 +38,7 @@ fn with_old_store(scene: fn()) {
 
 test "an old store keeps its bindings, numbers and open challenges" with scenarios {
   with_old_store(() => {
-    expect run_command("list") == prints("ann\tdesk\tsip:b\t5\t0\t2090-01-01T00:00:00.000Z\tlive\n")
+    expect run_command("list") == prints("ann\tdesk\tsip:b\t5\t0\t{far}\tlive\n")
     expect run_command("register bob desk sip:d --sequence 8")
       == prints("stale: the stored sequence number is 8\n", 1)
     expect run_command("register bob desk sip:d --sequence 9") == prints("accepted\n")
